@@ -1,0 +1,17 @@
+# Notes
+
+## Open questions about the spec
+- **Who splits the text into tokens?** The spec speaks only of tokens, so the caller does. A token
+  arrives whole, with its kind, and its text is never examined.
+- **When is the input over?** A list that could take another item is still growing, so some texts
+  would never be all final. `finish` was added to let the caller say that no more will come.
+
+## Rules that must always hold
+1. My input followed by its completion always parses.
+2. No completion has fewer tokens than the one that I'm given.
+3. A node labeled final never changes as more input arrives.
+4. A token is refused exactly when no valid text could have it next.
+5. A refused token changes nothing.
+6. A snapshot is the whole parse tree of my input and its completion, and nothing that I typed is
+   labeled invented.
+7. A grammar for which these can't hold is refused when I give it, and not halfway through my input.
