@@ -1,0 +1,22 @@
+// A grammar in its plainest form, with numbers for names and no groups or repetition.
+import graph { Graph }
+
+pub type Symbol = token(Size) | rule(Size)
+
+// The symbols that one choice of a rule stands for. They're stored last to first, like every
+// sequence of symbols in this package, so that they can be pushed on a stack as they are.
+pub type Alternative = List<Symbol>
+
+pub data Bnf { kind_count: Size, rules: List<List<Alternative>> }
+
+// The rule that a whole text has to match.
+pub const start_rule = 0
+
+// Returns a graph with an edge from each rule to each rule that its alternatives mention.
+pub fn mentions(rules: [List<Alternative>]) -> Graph {
+  Graph.of_lists(rules.map(alternatives => alternatives.flat_map(symbols => rules_in(symbols))))
+}
+
+pub fn rules_in(symbols: [Symbol]) -> List<Int> {
+  symbols.filter_map(symbol => if symbol is :rule(rule) { Int(rule) } else { none })
+}
