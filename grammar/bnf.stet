@@ -20,3 +20,7 @@ pub fn mentions(rules: [List<Alternative>]) -> Graph {
 pub fn rules_in(symbols: [Symbol]) -> List<Int> {
   symbols.filter_map(symbol => if symbol is :rule(rule) { Int(rule) } else { none })
 }
+
+// Why a rule can't be parsed or completed.
+pub data Defect { rule: Size, flaw: Flaw }
+pub type Flaw = endless | too_long

@@ -1,5 +1,3 @@
-import ./errors { GrammarError }
-
 fn meanings(rules: Str) -> List<Meaning> { split(rules).map(word => word.meaning) }
 
 fn complaint(rules: Str) -> Text {
