@@ -23,4 +23,4 @@ pub fn rules_in(symbols: [Symbol]) -> List<Int> {
 
 // Why a rule can't be parsed or completed.
 pub data Defect { rule: Size, flaw: Flaw }
-pub type Flaw = endless | too_long
+pub type Flaw = endless | too_long | left_recursive | ambiguous_empty | conflict(Size)

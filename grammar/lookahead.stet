@@ -1,0 +1,131 @@
+// Works out which alternative each token picks, and refuses a grammar where one token isn't enough.
+import graph { Graph }
+import ./bnf { Alternative, Bnf, Defect, Symbol, rules_in }
+import ./lengths { shortest_lengths }
+
+// What a parser needs to know about one rule. The lists are indexed by kind of token.
+pub data Guide {
+  // The number of tokens in the rule's shortest text, and the first alternative that's as short.
+  length: Size,
+  shortest: Size,
+
+  // The alternative that can start with each kind, if any can.
+  predicted: List<Size?>,
+
+  // Whether each kind can come straight after the rule.
+  followers: List<Bool>,
+
+  // Whether no token can ever be part of the rule.
+  is_always_empty: Bool,
+}
+
+pub fn guides_for(grammar: Bnf) -> List<Guide> fails Defect {
+  lengths = shortest_lengths(grammar)
+  var guides = List<Guide>()
+  for rule, length in lengths {
+    guides.push(Guide {
+      length,
+      shortest: shortest_alternative(grammar, lengths, rule),
+      predicted: List.filled(grammar.kind_count, none),
+      followers: List.filled(grammar.kind_count, false),
+      is_always_empty: true,
+    })
+  }
+
+  starts_with = links(grammar, symbols => leading(symbols, lengths))
+  if starts_with.cycles().find_where(cycle => cycle is not none) is some(rule) {
+    fail Defect { rule, flaw: :left_recursive }
+  }
+
+  is_start_of = starts_with.reversed()
+  ends_with = links(grammar, symbols => leading(symbols.reversed(), lengths))
+  for kind in 0..grammar.kind_count {
+    lookahead = Lookahead.new(grammar, lengths, is_start_of, kind)
+    for rule, can_follow in ends_with.reached(lookahead.rules_just_before(grammar)) {
+      predicted = lookahead.predict(grammar, rule, can_follow)
+      edit guide = guides[rule]
+      guide.predicted[kind] = predicted
+      guide.followers[kind] = can_follow
+      if predicted is not none { guide.is_always_empty = false }
+    }
+  }
+
+  guides
+}
+
+fn shortest_alternative(grammar: Bnf, lengths: [Size], rule: Size) -> Size {
+  totals =
+    grammar.rules[rule].map(symbols => symbols.sum(symbol => i128(length_of(symbol, lengths))))
+  if totals.count(total => total == 0) > 1 { fail Defect { rule, flaw: :ambiguous_empty } }
+  totals.find(lengths[rule]) else panic("a rule's length is that of one of its alternatives")
+}
+
+fn length_of(symbol: Symbol, lengths: [Size]) -> Size {
+  if symbol is :rule(rule) { lengths[rule] } else { 1 }
+}
+
+// Returns the symbols that a sequence's first token could belong to: its first symbol, and the next
+// for as long as those can match nothing.
+fn leading(symbols: [Symbol], lengths: [Size]) -> [Symbol] {
+  from symbols
+
+  symbols[symbols.find_last_where(symbol => length_of(symbol, lengths) > 0) else 0..]
+}
+
+// Returns a graph with an edge from each rule to the rules that `pick` finds in its alternatives.
+fn links(grammar: Bnf, pick: fn(Alternative) -> List<Symbol>) -> Graph {
+  Graph.of(grammar.rules, (edit edges, alternatives) => {
+    for symbols in alternatives { edges.add_all(rules_in(pick(symbols))) }
+  })
+}
+
+// What can start with one kind of token.
+type Lookahead { kind: Size, lengths: [Size], starts_rule: List<Bool> }
+
+fn Lookahead.new(grammar: Bnf, lengths: [Size], is_start_of: Graph, kind: Size) -> Lookahead {
+  var direct = List<Int>()
+  for rule, alternatives in grammar.rules {
+    if alternatives.any(symbols => leading(symbols, lengths).has(:token(kind))) {
+      direct.push(rule)
+    }
+  }
+
+  Lookahead { kind, lengths, starts_rule: is_start_of.reached(direct) }
+}
+
+fn Lookahead.starts(self, symbol: Symbol) -> Bool {
+  match symbol {
+    :token(kind) => kind == @kind
+    :rule(rule) => @starts_rule[rule]
+  }
+}
+
+// Returns the rules that this kind can follow within one alternative.
+fn Lookahead.rules_just_before(self, grammar: Bnf) -> List<Int> {
+  var found = List<Int>()
+  for alternatives in grammar.rules {
+    for symbols in alternatives {
+      var is_next = false
+      for symbol in symbols {
+        if is_next and symbol is :rule(rule) { found.push(rule) }
+        is_next = @starts(symbol) or (is_next and length_of(symbol, @lengths) == 0)
+      }
+    }
+  }
+
+  found
+}
+
+// Returns the alternative that can start with this kind. It fails if two can, or if the token could
+// just as well come after an empty match of the rule.
+fn Lookahead.predict(self, grammar: Bnf, rule: Size, can_follow: Bool) -> Size? {
+  can_skip = can_follow and @lengths[rule] == 0
+  var found: Size? = none
+  for alternative, symbols in grammar.rules[rule] {
+    if not leading(symbols, @lengths).any(symbol => @starts(symbol)) { continue }
+    if can_skip or found is not none { fail Defect { rule, flaw: :conflict(@kind) } }
+    found = alternative
+  }
+
+  found
+}
