@@ -2,7 +2,9 @@
 
 pub module
 
+import ./grammar
 import ./grammar/errors
 
+pub type Grammar = grammar.Grammar
 pub type GrammarError = errors.GrammarError
 pub type GrammarProblem = errors.Problem

@@ -1,7 +1,16 @@
 // The reasons why a grammar is refused.
 import scan
 
-pub type Problem = syntax(Text) | undefined(Text) | defined_twice(Text)
+// Each case from `endless` on holds the name of a rule, and a conflict also has a kind of token.
+pub type Problem =
+  | syntax(Text)
+  | undefined(Text)
+  | defined_twice(Text)
+  | endless(Text)
+  | too_long(Text)
+  | left_recursive(Text)
+  | ambiguous_empty(Text)
+  | conflict(Text, Text)
 
 // The position is in the text of the rules. It's none if the problem is in the placeholders.
 pub data GrammarError { problem: Problem, position: scan.Position? }
@@ -16,6 +25,11 @@ Problem is Shown {
       :syntax(message) => message
       :undefined(name) => "{name} is neither a rule nor a kind of token with a placeholder"
       :defined_twice(name) => "{name} is defined twice"
+      :endless(rule) => "{rule} can never end"
+      :too_long(rule) => "the shortest text for {rule} has more tokens than a list can hold"
+      :left_recursive(rule) => "{rule} can start with itself, so write it with * or + instead"
+      :ambiguous_empty(rule) => "{rule} can match nothing in more than one way"
+      :conflict(rule, kind) => "the token \"{kind}\" doesn't decide this choice in {rule}"
     }
   }
 }

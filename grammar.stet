@@ -1,0 +1,34 @@
+// A grammar that's ready to use: its tables, and the names that their numbers stand for.
+import ./grammar/bnf { Defect }
+import ./grammar/errors { GrammarError, error_at }
+import ./grammar/notation { Definition, Kind, Origin }
+import ./grammar/tables { Tables }
+
+// A copy shares everything with the original, so one grammar can serve many completers.
+pub type Grammar { internal readonly tables: Frozen<Tables>, names: Frozen<Names> }
+
+type Names { kinds: List<Kind>, kind_numbers: Map<Text, Size>, origins: List<Origin> }
+
+// `rules` is in the notation that README.md describes, and a whole text matches the first of them.
+// Each placeholder is a kind of token, with the text to use when such a token has to be invented.
+pub fn Grammar.new(rules: Str, placeholders: [(Str, Str)] = []) -> Grammar fails GrammarError {
+  definition = notation.read(rules, placeholders)
+  tables = Tables.new(definition.bnf) catch defect { fail explain(defect, definition, rules) }
+
+  var kind_numbers = Map<Text, Size>()
+  for number, kind in definition.kinds { kind_numbers[kind.name] = number }
+
+  names = Names { kinds: definition.kinds, kind_numbers, origins: definition.origins }
+  Grammar { tables: Frozen.of(tables), names: Frozen.of(names) }
+}
+
+fn explain(defect: Defect, definition: Definition, rules: Str) -> GrammarError {
+  origin = definition.origins[defect.rule]
+  error_at(rules, origin.offset, match defect.flaw {
+    :endless => :endless(origin.name)
+    :too_long => :too_long(origin.name)
+    :left_recursive => :left_recursive(origin.name)
+    :ambiguous_empty => :ambiguous_empty(origin.name)
+    :conflict(kind) => :conflict(origin.name, definition.kinds[kind].name)
+  })
+}
