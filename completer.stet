@@ -4,7 +4,65 @@ pub module
 
 import ./grammar
 import ./grammar/errors
+import ./parser { Parser }
 
 pub type Grammar = grammar.Grammar
 pub type GrammarError = errors.GrammarError
 pub type GrammarProblem = errors.Problem
+
+pub data Token { kind: Text, text: Text }
+
+// Why a token was refused. An unexpected one comes with the kinds that could have come instead.
+pub type Refusal = unknown_kind(Text) | unexpected(Text, List<Text>)
+
+Refusal is Shown {
+  fn text(self) -> Text {
+    match self {
+      :unknown_kind(kind) => "the grammar has no kind of token called \"{kind}\""
+      :unexpected(kind, expected) => "expected {one_of(expected)}, and not \"{kind}\""
+    }
+  }
+}
+
+fn one_of(kinds: [Text]) -> Text {
+  if kinds.is_empty() { "the end" } else { kinds.map(kind => "\"{kind}\"").join(" or ") }
+}
+
+// One text that's arriving. A copy goes its own way, so keep one to undo tokens or to try some.
+pub type Completer { grammar: Grammar, parser: Parser }
+
+pub fn Completer.new(grammar: Grammar) -> Completer {
+  Completer { grammar, parser: Parser.new(grammar.tables) }
+}
+
+// Adds the next token. If no valid text could have it next, this fails and changes nothing.
+pub fn Completer.push(edit self, kind: Str) fails Refusal {
+  number = @grammar.kind_number(kind) else fail :unknown_kind(kind)
+  _ = @parser.advance(number) else fail :unexpected(kind, @expected())
+}
+
+// Returns the kinds of token that `push` would accept now.
+pub fn Completer.expected(self) -> List<Text> {
+  var names = List<Text>()
+  for number, kind in @grammar.kinds() {
+    if @parser.accepts(number) { names.push(kind.name) }
+  }
+
+  names
+}
+
+// Whether the input is valid as it stands. More tokens may still be accepted.
+pub fn Completer.is_complete(self) -> Bool { @parser.is_complete() }
+
+// Returns the fewest tokens that make the input valid, each with its kind's placeholder as its
+// text.
+pub fn Completer.completion(self) -> List<Token> {
+  var tokens = List<Token>()
+  for step in @parser.shortest_ending() {
+    :token(number) = step else continue
+    kind = @grammar.kinds()[number]
+    tokens.push(Token { kind: kind.name, text: kind.placeholder })
+  }
+
+  tokens
+}

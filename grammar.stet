@@ -32,3 +32,7 @@ fn explain(defect: Defect, definition: Definition, rules: Str) -> GrammarError {
     :conflict(kind) => :conflict(origin.name, definition.kinds[kind].name)
   })
 }
+
+internal fn Grammar.kinds(self) -> [Kind] { @names.kinds }
+
+internal fn Grammar.kind_number(self, name: Str) -> Size? { @names.kind_numbers.get(name) }

@@ -9,6 +9,10 @@ pub type Alternative = List<Symbol>
 
 pub data Bnf { kind_count: Size, rules: List<List<Alternative>> }
 
+// One step of a leftmost derivation. It either matches the next token, or replaces the next rule
+// with one of its alternatives. A text's steps list its parse tree from the top down.
+pub type Step = token(Size) | expand(Size, Size)
+
 // The rule that a whole text has to match.
 pub const start_rule = 0
 

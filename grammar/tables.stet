@@ -1,5 +1,5 @@
 // A grammar together with what a parser looks up about it.
-import ./bnf { Bnf, Defect }
+import ./bnf { Bnf, Defect, Symbol }
 import ./lookahead { Guide, guides_for }
 
 pub type Tables { pub readonly bnf: Bnf, pub readonly guides: List<Guide> }
@@ -7,4 +7,28 @@ pub type Tables { pub readonly bnf: Bnf, pub readonly guides: List<Guide> }
 pub fn Tables.new(take grammar: Bnf) -> Tables fails Defect {
   guides = guides_for(grammar)
   Tables { bnf: grammar, guides }
+}
+
+pub fn Tables.is_optional(self, symbol: Symbol) -> Bool {
+  symbol is :rule(rule) and @guides[rule].length == 0
+}
+
+// Whether some text that matches these symbols starts with this kind of token.
+pub fn Tables.can_start(self, symbols: [Symbol], kind: Size) -> Bool {
+  for symbol in reverse symbols {
+    match symbol {
+      :token(wanted) => return wanted == kind
+      :rule(rule) => if @guides[rule].predicted[kind] is not none { return true }
+    }
+
+    if not @is_optional(symbol) { return false }
+  }
+
+  false
+}
+
+// Whether these symbols can match nothing at all.
+pub fn Tables.can_skip(self, symbols: [Symbol]) -> Bool {
+  // A symbol that's required is usually near the top of a stack.
+  symbols.find_last_where(symbol => not @is_optional(symbol)) is none
 }
