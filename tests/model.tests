@@ -57,10 +57,16 @@ type Costs = Map<(Int, Int), Int>
 
 // Returns how few tokens make the input valid, or none if no valid text starts with it.
 pub fn fewest_to_add(rules: [Pattern], input: [Text]) -> Int? {
+  rule_costs(rules, input)[0].get((0, input.size))
+}
+
+pub fn can_end(rules: [Pattern], rule: Int) -> Bool { not rule_costs(rules, [])[rule].is_empty() }
+
+fn rule_costs(rules: [Pattern], input: [Text]) -> List<Costs> {
   var known = List.filled(rules.size, Costs())
   loop {
     better = rules.map(pattern => costs(pattern, input, known))
-    if better == known { return known[0].get((0, input.size)) }
+    if better == known { return known }
     known = better
   }
 }
