@@ -3,12 +3,19 @@
 pub module
 
 import ./grammar
+import ./grammar/bnf { Step }
 import ./grammar/errors
 import ./parser { Parser }
+import ./snapshot
+import ./tree/builder { Builder, Entry }
+import ./tree/shared_list { SharedList }
 
 pub type Grammar = grammar.Grammar
 pub type GrammarError = errors.GrammarError
 pub type GrammarProblem = errors.Problem
+pub type Snapshot = snapshot.Snapshot
+pub type Node = snapshot.Node
+pub type Label = snapshot.Label
 
 pub data Token { kind: Text, text: Text }
 
@@ -29,16 +36,30 @@ fn one_of(kinds: [Text]) -> Text {
 }
 
 // One text that's arriving. A copy goes its own way, so keep one to undo tokens or to try some.
-pub type Completer { grammar: Grammar, parser: Parser }
+pub type Completer { grammar: Grammar, parser: Parser, builder: Builder, finals: SharedList<Entry> }
 
 pub fn Completer.new(grammar: Grammar) -> Completer {
-  Completer { grammar, parser: Parser.new(grammar.tables) }
+  var completer = Completer {
+    grammar,
+    parser: Parser.new(grammar.tables),
+    builder: Builder.new(),
+    finals: SharedList.new(),
+  }
+
+  completer.record(completer.parser.skip_empty_rules())
+  completer
 }
 
 // Adds the next token. If no valid text could have it next, this fails and changes nothing.
-pub fn Completer.push(edit self, kind: Str) fails Refusal {
+pub fn Completer.push(edit self, kind: Str, text: Str) fails Refusal {
   number = @grammar.kind_number(kind) else fail :unknown_kind(kind)
-  _ = @parser.advance(number) else fail :unexpected(kind, @expected())
+  steps = @parser.advance(number) else fail :unexpected(kind, @expected())
+  @record(steps + @parser.skip_empty_rules(), text)
+}
+
+// Keeps the nodes that these steps end. The text is for the token among them, if there is one.
+fn Completer.record(edit self, steps: [Step], text: Str = "") {
+  for entry in take @builder.follow(@grammar, steps, _ => text) { @finals.push(entry) }
 }
 
 // Returns the kinds of token that `push` would accept now.
@@ -65,4 +86,13 @@ pub fn Completer.completion(self) -> List<Token> {
   }
 
   tokens
+}
+
+// Returns the tree of the input followed by its completion. Later tokens don't affect it. The time
+// that it takes depends on how much is unfinished, and not on how much is final.
+pub fn Completer.snapshot(self) -> Snapshot {
+  var trial = copy @builder
+  others =
+    trial.follow(@grammar, @parser.shortest_ending(), kind => @grammar.kinds()[kind].placeholder)
+  snapshot.assemble(@grammar, @finals, others)
 }

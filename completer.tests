@@ -7,10 +7,10 @@ const json_rules = `
 
 fn json() -> Grammar { Grammar.new(json_rules, [("string", `""`), ("number", "0")]) }
 
-// The input is kinds of token with spaces between them.
+// The input is kinds of token with spaces between them. Each token's text is its kind.
 fn after(grammar: Grammar, input: Str) -> Completer {
   var completer = Completer.new(grammar)
-  for kind in input.words() { completer.push(kind) }
+  for kind in input.words() { completer.push(kind, kind) }
   completer
 }
 
@@ -37,8 +37,8 @@ test "an invented token has its kind and that kind's placeholder" {
 
 test "a refused token doesn't cost the optional parts before it" {
   var completer = after(Grammar.new(`s = "(" t ")" | "[" t "]"  t = "a" "b"? "c"*`), "( a")
-  expect completer.push("]") fails :unexpected("]", [")", "b", "c"])
-  expect completer.push("b") succeeds
+  expect completer.push("]", "]") fails :unexpected("]", [")", "b", "c"])
+  expect completer.push("b", "b") succeeds
 }
 
 test "a complete input may still take more" {
@@ -50,6 +50,49 @@ test "a complete input may still take more" {
 test "a copy goes its own way" {
   original = after(json(), "[")
   var trial = copy original
-  trial.push("]")
+  trial.push("]", "]")
   expect trial.is_complete() and not original.is_complete()
+}
+
+fn tree(rules: Str, input: Str) -> Text { "{after(Grammar.new(rules), input).snapshot().root()}" }
+
+const list_rules = `list = "[" item* "]"  item = "x" | list`
+
+test "a node is invented, then growing, then final" {
+  expect tree(list_rules, "") == "+list(+'[' +']')"
+  expect tree(list_rules, "[ x [") == "~list('[' item('x') ~item(~list('[' +']')) +']')"
+  expect tree(list_rules, "[ x [ ]") == "~list('[' item('x') item(list('[' ']')) +']')"
+  expect tree(list_rules, "[ ]") == "list('[' ']')"
+}
+
+test "a node that's valid but could take more is still growing" {
+  rules = `s = sum ";"  sum = "1" more  more = ("+" "1")*`
+  expect tree(rules, "1") == "~s(~sum('1' +more()) +';')"
+  expect tree(rules, "1 + 1") == "~s(~sum('1' ~more('+' '1')) +';')"
+  expect tree(rules, "1 ;") == "s(sum('1' more()) ';')"
+}
+
+test "a node that only has empty rules left is final at once" {
+  expect tree(`s = t "b"  t = "a" e e  e = ()`, "a") == "~s(t('a' e() e()) +'b')"
+  expect tree(`s = e e  e = ()`, "") == "s(e() e())"
+}
+
+test "a snapshot has each token's text, and outlives later input" {
+  var completer = after(json(), `{`)
+  completer.push("string", `"é"`)
+  earlier = completer.snapshot()
+  for kind in [":", "number", "}"] { completer.push(kind, kind) }
+
+  tokens = earlier.root().tokens()
+  expect tokens.map(token => token.name()) == [`{`, "string", ":", "null", "}"]
+  expect tokens.map(token => token.token_text()) == [`{`, `"é"`, ":", "null", "}"]
+  expect earlier.root().token_text() is none and earlier.root().label() == :growing
+  expect completer.snapshot().root().label() == :final
+}
+
+test "a node is found by its id" {
+  now = after(Grammar.new(list_rules), "[ x").snapshot()
+  expect now.final_count() == 3 and now.node_count() == 5
+  expect now.node(2)?.name() == "item" and now.node(4)?.id == now.root().id
+  expect now.node(-1) is none and now.node(5) is none
 }

@@ -36,3 +36,5 @@ fn explain(defect: Defect, definition: Definition, rules: Str) -> GrammarError {
 internal fn Grammar.kinds(self) -> [Kind] { @names.kinds }
 
 internal fn Grammar.kind_number(self, name: Str) -> Size? { @names.kind_numbers.get(name) }
+
+internal fn Grammar.origin(self, rule: Size) -> read Origin { @names.origins[rule] }

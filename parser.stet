@@ -32,6 +32,17 @@ pub fn Parser.advance(edit self, kind: Size) -> List<Step>? {
   steps
 }
 
+// Takes the next rules for as long as they can only match nothing. No token has a say in those, so
+// what they end needn't wait for one to become final.
+pub fn Parser.skip_empty_rules(edit self) -> List<Step> {
+  var steps = List<Step>()
+  while @pending.last() is some(:rule(rule)) and @tables.guides[rule].is_always_empty {
+    steps.push(expand(@tables, edit @pending, rule, @tables.guides[rule].shortest))
+  }
+
+  steps
+}
+
 // Returns the steps that end the text in the fewest tokens.
 pub fn Parser.shortest_ending(self) -> List<Step> {
   var pending = copy @pending, steps = List<Step>()

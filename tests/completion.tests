@@ -20,11 +20,11 @@ test "tokens are refused and inputs completed as the model says" (seed: u64) {
 
     // The checks of the next pass show that these refusals changed nothing.
     for kind in kinds {
-      if not possible.has(kind) { expect completer.push(kind) fails :unexpected(_, _) }
+      if not possible.has(kind) { expect completer.push(kind, kind) fails :unexpected(_, _) }
     }
 
     next = rng.choice(possible) else break
-    completer.push(next)
+    completer.push(next, next)
     input.push(next)
   }
 }
