@@ -19,14 +19,15 @@ pub type Label = snapshot.Label
 
 pub data Token { kind: Text, text: Text }
 
-// Why a token was refused. An unexpected one comes with the kinds that could have come instead.
-pub type Refusal = unknown_kind(Text) | unexpected(Text, List<Text>)
+// Why a token, or the end of the input, was refused. A list has the kinds that could have come.
+pub type Refusal = unknown_kind(Text) | unexpected(Text, List<Text>) | incomplete(List<Text>)
 
 Refusal is Shown {
   fn text(self) -> Text {
     match self {
       :unknown_kind(kind) => "the grammar has no kind of token called \"{kind}\""
       :unexpected(kind, expected) => "expected {one_of(expected)}, and not \"{kind}\""
+      :incomplete(expected) => "expected {one_of(expected)}, and not the end"
     }
   }
 }
@@ -36,7 +37,13 @@ fn one_of(kinds: [Text]) -> Text {
 }
 
 // One text that's arriving. A copy goes its own way, so keep one to undo tokens or to try some.
-pub type Completer { grammar: Grammar, parser: Parser, builder: Builder, finals: SharedList<Entry> }
+pub type Completer {
+  grammar: Grammar,
+  parser: Parser,
+  builder: Builder,
+  finals: SharedList<Entry>,
+  pub readonly is_finished: Bool = false,
+}
 
 pub fn Completer.new(grammar: Grammar) -> Completer {
   var completer = Completer {
@@ -53,8 +60,22 @@ pub fn Completer.new(grammar: Grammar) -> Completer {
 // Adds the next token. If no valid text could have it next, this fails and changes nothing.
 pub fn Completer.push(edit self, kind: Str, text: Str) fails Refusal {
   number = @grammar.kind_number(kind) else fail :unknown_kind(kind)
+  if @is_finished { fail :unexpected(kind, []) }
   steps = @parser.advance(number) else fail :unexpected(kind, @expected())
   @record(steps + @parser.skip_empty_rules(), text)
+}
+
+// Says that the input is over, which makes every node final, and refuses any later token. If the
+// input isn't valid as it stands, this fails and changes nothing.
+pub fn Completer.finish(edit self) fails Refusal {
+  if not @is_complete() { fail :incomplete(@expected()) }
+  @record(@ending())
+  @is_finished = true
+}
+
+// Returns the steps that the tree still lacks.
+fn Completer.ending(self) -> List<Step> {
+  if @is_finished { [] } else { @parser.shortest_ending() }
 }
 
 // Keeps the nodes that these steps end. The text is for the token among them, if there is one.
@@ -66,7 +87,7 @@ fn Completer.record(edit self, steps: [Step], text: Str = "") {
 pub fn Completer.expected(self) -> List<Text> {
   var names = List<Text>()
   for number, kind in @grammar.kinds() {
-    if @parser.accepts(number) { names.push(kind.name) }
+    if not @is_finished and @parser.accepts(number) { names.push(kind.name) }
   }
 
   names
@@ -79,7 +100,7 @@ pub fn Completer.is_complete(self) -> Bool { @parser.is_complete() }
 // text.
 pub fn Completer.completion(self) -> List<Token> {
   var tokens = List<Token>()
-  for step in @parser.shortest_ending() {
+  for step in @ending() {
     :token(number) = step else continue
     kind = @grammar.kinds()[number]
     tokens.push(Token { kind: kind.name, text: kind.placeholder })
@@ -92,7 +113,6 @@ pub fn Completer.completion(self) -> List<Token> {
 // that it takes depends on how much is unfinished, and not on how much is final.
 pub fn Completer.snapshot(self) -> Snapshot {
   var trial = copy @builder
-  others =
-    trial.follow(@grammar, @parser.shortest_ending(), kind => @grammar.kinds()[kind].placeholder)
+  others = trial.follow(@grammar, @ending(), kind => @grammar.kinds()[kind].placeholder)
   snapshot.assemble(@grammar, @finals, others)
 }

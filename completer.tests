@@ -96,3 +96,21 @@ test "a node is found by its id" {
   expect now.node(2)?.name() == "item" and now.node(4)?.id == now.root().id
   expect now.node(-1) is none and now.node(5) is none
 }
+
+test "finishing makes every node final, and nothing can follow" {
+  var completer = after(Grammar.new(`sum = "1" more  more = ("+" "1")*`), "1")
+  for _ in 0..2 {
+    completer.finish()
+    expect "{completer.snapshot().root()}" == "sum('1' more())"
+  }
+
+  expect completer.push("+", "+") fails :unexpected("+", [])
+  expect completer.is_finished and completer.expected().is_empty() and completer.is_complete()
+}
+
+test "an incomplete input can't be finished, and can still go on" {
+  var completer = after(json(), "[ null")
+  expect completer.finish() fails :incomplete([",", "]"])
+  expect "{Refusal.incomplete([",", "]"])}" == `expected "," or "]", and not the end`
+  expect completer.push(",", ",") succeeds
+}
