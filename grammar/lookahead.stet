@@ -41,6 +41,8 @@ pub fn guides_for(grammar: Bnf) -> List<Guide> fails Defect {
   ends_with = links(grammar, symbols => leading(symbols.reversed(), lengths))
   for kind in 0..grammar.kind_count {
     lookahead = Lookahead.new(grammar, lengths, is_start_of, kind)
+
+    // allow(slow-guard): the search visits each of its starts anyway
     for rule, can_follow in ends_with.reached(lookahead.rules_just_before(grammar)) {
       predicted = lookahead.predict(grammar, rule, can_follow)
       edit guide = guides[rule]
@@ -90,6 +92,7 @@ fn Lookahead.new(grammar: Bnf, lengths: [Size], is_start_of: Graph, kind: Size) 
     }
   }
 
+  // allow(slow-guard): the search visits each of its starts anyway
   Lookahead { kind, lengths, starts_rule: is_start_of.reached(direct) }
 }
 

@@ -145,6 +145,7 @@ fn Reader.syntax_error(self, offset: Size, message: Str) -> GrammarError {
 }
 
 fn without_unused_rules(reader: Reader) -> Definition {
+  // allow(slow-guard): there's only one start to check
   is_used = bnf.mentions(reader.rules).reached([start_rule])
   var rules = List<List<Alternative>>(), origins = List<Origin>(), new_numbers = List<Size>()
   for rule, alternatives in reader.rules {
