@@ -44,6 +44,8 @@ pub type Completer {
   finals: SharedList<Entry>,
   pub readonly is_finished: Bool = false,
 }
+  claim every method { @continues(old self) }
+
 
 pub fn Completer.new(grammar: Grammar) -> Completer {
   var completer = Completer {
@@ -59,6 +61,8 @@ pub fn Completer.new(grammar: Grammar) -> Completer {
 
 // Adds the next token. If no valid text could have it next, this fails and changes nothing.
 pub fn Completer.push(edit self, kind: Str, text: Str) fails Refusal {
+  claim if fails { identical(self, old self) }
+
   number = @grammar.kind_number(kind) else fail :unknown_kind(kind)
   if @is_finished { fail :unexpected(kind, []) }
   steps = @parser.advance(number) else fail :unexpected(kind, @expected())
@@ -68,6 +72,8 @@ pub fn Completer.push(edit self, kind: Str, text: Str) fails Refusal {
 // Says that the input is over, which makes every node final, and refuses any later token. If the
 // input isn't valid as it stands, this fails and changes nothing.
 pub fn Completer.finish(edit self) fails Refusal {
+  claim if fails { identical(self, old self) }
+
   if not @is_complete() { fail :incomplete(@expected()) }
   @record(@ending())
   @is_finished = true
@@ -115,4 +121,9 @@ pub fn Completer.snapshot(self) -> Snapshot {
   var trial = copy @builder
   others = trial.follow(@grammar, @ending(), kind => @grammar.kinds()[kind].placeholder)
   snapshot.assemble(@grammar, @finals, others)
+}
+
+// Whether this has all the final nodes that an earlier state had.
+internal spec fn Completer.continues(self, earlier: Completer) -> Bool {
+  identical(@grammar, earlier.grammar) and @finals.starts_with(earlier.finals)
 }

@@ -35,7 +35,7 @@ fn Snapshot.entry(self, id: Size) -> read Entry {
 }
 
 // A node's descendants have the ids from this one up to its own.
-fn Snapshot.first_within(self, id: Size) -> Size {
+internal fn Snapshot.first_within(self, id: Size) -> Size {
   if @entry(id) is :rule(_, first) { first } else { id }
 }
 

@@ -6,6 +6,7 @@
 const chunk_size = 256
 
 pub type SharedList<T: Owned + Copy> { chunks: Frozen<List<Frozen<List<T>>>>, tail: List<T> }
+  claim @tail.size <= chunk_size and every chunk in @chunks { chunk.size == chunk_size }
 
 pub fn SharedList.new() -> SharedList<T> { SharedList { chunks: Frozen.of([]), tail: [] } }
 
@@ -21,10 +22,17 @@ pub fn SharedList.at(self, index: Size) -> read T {
 }
 
 pub fn SharedList.push(edit self, take item: T) {
+  claim @starts_with(old self)
+  claim @count() == (old self).count() + 1 and identical(@at((old self).count()), old item)
+
   if @tail.size == chunk_size {
     full = Frozen.of(replace(edit @tail, []))
     @chunks.edit_value(chunks => chunks.push(full))
   }
 
   @tail.push(item)
+}
+
+pub spec fn SharedList.starts_with(self, earlier: SharedList<T>) -> Bool {
+  earlier.count() <= @count() and every i in 0..earlier.count() { identical(@at(i), earlier.at(i)) }
 }

@@ -1,0 +1,31 @@
+// Laws about several calls. This file is only here for its proofs, and users can't import it.
+import ./completer { Completer, Token }
+
+pub type Call = push(Token) | finish
+
+// A node labeled final never changes, whatever comes next and whether or not it's accepted. Its
+// descendants are the same nodes, and are final too, since their ids are lower.
+pub fn stays_if_final(take completer: Completer, id: Int, calls: [Call]) -> Bool {
+  claim result
+
+  spec start = completer
+  before = completer.snapshot()
+  was = before.node(id) else return true
+  if was.label() != :final { return true }
+
+  for call in calls {
+    invariant completer.continues(start)
+
+    match call {
+      :push(token) => completer.push(token.kind, token.text) catch _ {}
+      :finish => completer.finish() catch _ {}
+    }
+  }
+
+  after = completer.snapshot()
+  now = after.node(id) else return false
+  now.label() == :final
+    and now.name() == was.name()
+    and now.token_text() == was.token_text()
+    and after.first_within(now.id) == before.first_within(was.id)
+}
