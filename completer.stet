@@ -46,7 +46,6 @@ pub type Completer {
 }
   claim every method { @continues(old self) }
 
-
 pub fn Completer.new(grammar: Grammar) -> Completer {
   var completer = Completer {
     grammar,

@@ -1,11 +1,14 @@
 // A grammar together with what a parser looks up about it.
 import ./bnf { Bnf, Defect, Symbol }
 import ./lookahead { Guide, guides_for }
+import ./soundness { are_sound, check_guides }
 
 pub type Tables { pub readonly bnf: Bnf, pub readonly guides: List<Guide> }
+  claim are_sound(@bnf, @guides)
 
 pub fn Tables.new(take grammar: Bnf) -> Tables fails Defect {
   guides = guides_for(grammar)
+  if not check_guides(grammar, guides) { panic("the analysis of a grammar is sound") }
   Tables { bnf: grammar, guides }
 }
 

@@ -1,0 +1,158 @@
+// What the parser's proofs need of a grammar's guides, and a check that they have it. The analysis
+// that makes the guides isn't proved, so each grammar's are checked once, when it's built.
+import ./bnf { Bnf, Symbol }
+import ./lookahead { Guide }
+
+pub fn check_guides(grammar: Bnf, guides: [Guide]) -> Bool {
+  claim if result { are_sound(grammar, guides) }
+
+  for rule, alternatives in grammar.rules {
+    invariant every done in 0..rule { is_sound_rule(grammar, guides, done) }
+
+    for alternative, symbols in alternatives {
+      invariant every done in 0..alternative { is_sound(grammar, guides, rule, done) }
+
+      if not check_length(guides, rule, alternative, symbols) { return false }
+      for kind in 0..grammar.kind_count {
+        invariant every done in 0..kind { fits_kind(guides, rule, alternative, symbols, done) }
+
+        if not check_kind(guides, rule, alternative, symbols, kind) { return false }
+      }
+    }
+  }
+
+  true
+}
+
+fn check_length(guides: [Guide], rule: Size, alternative: Size, symbols: [Symbol]) -> Bool {
+  claim if result { fits_length(guides, rule, alternative, symbols) }
+
+  var length: i128 = 0
+  for at, symbol in symbols {
+    invariant length == least_length(guides, symbols[..at])
+
+    length += if symbol is :rule(inner) { guides[inner].length } else { 1 }
+  }
+
+  guide = guides[rule]
+  if alternative == guide.shortest { return length == guide.length }
+  length >= guide.length and length > 0 and not guide.is_always_empty
+}
+
+fn check_kind(
+  guides: [Guide],
+  rule: Size,
+  alternative: Size,
+  symbols: [Symbol],
+  kind: Size,
+) -> Bool {
+  claim if result { fits_kind(guides, rule, alternative, symbols, kind) }
+
+  guide = guides[rule]
+  var is_next = false, can_skip = true
+  for at, symbol in symbols {
+    invariant is_next == starts(guides, symbols[..at], kind)
+    invariant can_skip == (least_length(guides, symbols[..at]) == 0)
+    invariant lists_follower(guides, symbols[..at], kind, follows(guides, rule, kind))
+
+    match symbol {
+      :token(wanted) => {
+        is_next = wanted == kind
+        can_skip = false
+      }
+      :rule(number) => {
+        inner = guides[number]
+        can_follow = is_next or (can_skip and guide.followers[kind])
+        if can_follow and not inner.followers[kind] { return false }
+        is_next = inner.predicted[kind] is not none or (is_next and inner.length == 0)
+        can_skip = can_skip and inner.length == 0
+      }
+    }
+  }
+
+  is_next == (guide.predicted[kind] == alternative)
+    and not (is_next and guide.length == 0 and guide.followers[kind])
+}
+
+pub spec fn are_sound(grammar: Bnf, guides: [Guide]) -> Bool {
+  opaque
+  every rule in 0..grammar.rules.size { is_sound_rule(grammar, guides, rule) }
+}
+
+spec fn is_sound_rule(grammar: Bnf, guides: [Guide], rule: Int) -> Bool {
+  0 <= rule < grammar.rules.size and every alternative in 0..grammar.rules[rule].size {
+    is_sound(grammar, guides, rule, alternative)
+  }
+}
+
+spec fn is_sound(grammar: Bnf, guides: [Guide], rule: Int, alternative: Int) -> Bool {
+  if not bnf.has_alternative(grammar, rule, alternative) { return false }
+  symbols = grammar.rules[rule][alternative]
+  fits_length(guides, rule, alternative, symbols)
+    and every kind in 0..grammar.kind_count { fits_kind(guides, rule, alternative, symbols, kind) }
+}
+
+// The shortest alternative has the rule's length, and no other is shorter or can match nothing.
+pub spec fn fits_length(guides: [Guide], rule: Int, alternative: Int, symbols: [Symbol]) -> Bool {
+  guide = guides.get(rule) else return false
+  length = least_length(guides, symbols)
+  if alternative == guide.shortest { return length == guide.length }
+  length >= guide.length and length > 0 and not guide.is_always_empty
+}
+
+// The alternative is predicted exactly if the kind starts it, and then that kind can't also come
+// after an empty match of the rule.
+pub spec fn fits_kind(
+  guides: [Guide],
+  rule: Int,
+  alternative: Int,
+  symbols: [Symbol],
+  kind: Int,
+) -> Bool {
+  guide = guides.get(rule) else return false
+  is_first = starts(guides, symbols, kind)
+  is_first == (prediction(guides, rule, kind) is some(picked) and picked == alternative)
+    and not (is_first and guide.length == 0 and follows(guides, rule, kind))
+    and lists_follower(guides, symbols, kind, follows(guides, rule, kind))
+}
+
+// The rest say what the guides tell of a sequence of symbols, whether or not they're sound.
+
+pub spec fn least_length(guides: [Guide], symbols: [Symbol]) -> Int {
+  claim result >= 0
+
+  symbols.sum(symbol => symbol_length(guides, symbol))
+}
+
+pub spec fn symbol_length(guides: [Guide], symbol: Symbol) -> Int {
+  claim result >= 0
+
+  if symbol is :rule(rule) { guides.get(rule)?.length else 0 } else { 1 }
+}
+
+pub spec fn prediction(guides: [Guide], rule: Int, kind: Int) -> Size? {
+  try (try guides.get(rule)).predicted.get(kind)
+}
+
+pub spec fn follows(guides: [Guide], rule: Int, kind: Int) -> Bool {
+  guides.get(rule) is some(guide) and (guide.followers.get(kind) else false)
+}
+
+pub spec fn starts(guides: [Guide], symbols: [Symbol], kind: Int) -> Bool {
+  first = symbols.last() else return false
+  match first {
+    :token(wanted) => wanted == kind
+    :rule(rule) => prediction(guides, rule, kind) is not none
+      or (symbol_length(guides, first) == 0 and starts(guides, symbols[..symbols.size - 1], kind))
+  }
+}
+
+// Each rule in the sequence has this kind as a follower if it can come next. `is_after` says
+// whether it can come after the whole sequence.
+pub spec fn lists_follower(guides: [Guide], symbols: [Symbol], kind: Int, is_after: Bool) -> Bool {
+  first = symbols.last() else return true
+  rest = symbols[..symbols.size - 1]
+  can_follow = starts(guides, rest, kind) or (is_after and least_length(guides, rest) == 0)
+  lists_follower(guides, rest, kind, is_after)
+    and if can_follow and first is :rule(rule) { follows(guides, rule, kind) }
+}

@@ -1,0 +1,31 @@
+import ./lookahead { guides_for }
+import ./notation
+
+type Damage =
+  | too_short
+  | too_long
+  | wrong_shortest
+  | lost_prediction
+  | false_prediction
+  | lost_follower
+  | false_follower
+  | falsely_empty
+
+test "the check passes real guides, and catches each kind of mistake" {
+  grammar = notation.read("s = t b | c c  t = a | ()", [("a", "a"), ("b", "b"), ("c", "c")]).bnf
+  var guides = guides_for(grammar)
+  expect check_guides(grammar, guides)
+
+  match each(Damage.all) {
+    :too_short => guides[0].length = 0
+    :too_long => guides[0] = Guide { ..guides[0], length: 2, shortest: 1 }
+    :wrong_shortest => guides[0].shortest = 1
+    :lost_prediction => guides[0].predicted[1] = none
+    :false_prediction => guides[1].predicted[2] = 0
+    :lost_follower => guides[1].followers[1] = false
+    :false_follower => guides[1].followers[0] = true
+    :falsely_empty => guides[1].is_always_empty = true
+  }
+
+  expect not check_guides(grammar, guides)
+}
