@@ -1,12 +1,28 @@
 // A predictive parser, which works on numbered kinds of token and builds no tree. It reports the
 // steps that it takes, and can work out the shortest way to end.
 import ./grammar/bnf { Step, Symbol, start_rule }
+import ./grammar/derivations { after, is_parse, leads, matched_by, one_more, text_of }
+import ./grammar/soundness { alternative_is_sound, least_length, starts, starts_joined }
 import ./grammar/tables { Tables }
 
-// `pending` is what the rest of the text has to match, with the next symbol last.
-pub type Parser { tables: Frozen<Tables>, pending: List<Symbol> }
+pub type Parser {
+  pub readonly tables: Frozen<Tables>,
+
+  // What the rest of the text has to match, with the next symbol last.
+  pending: List<Symbol>,
+
+  // Every step so far.
+  pub readonly history: ProofOnly<List<Step>> = proof_only([]),
+}
+  claim leads(@tables.bnf, [:rule(start_rule)], @history, @pending)
+  claim every method { identical(@tables, old @tables) }
+
+// The kinds of the tokens that have been accepted.
+pub spec fn Parser.input(self) -> [Size] { text_of(@history) }
 
 pub fn Parser.new(take tables: Frozen<Tables>) -> Parser {
+  claim result.input() == []
+
   Parser { tables, pending: [:rule(start_rule)] }
 }
 
@@ -16,28 +32,39 @@ pub fn Parser.is_complete(self) -> Bool { @tables.can_skip(@pending) }
 
 // Returns the steps up to and including this token, or none if it can't come next.
 pub fn Parser.advance(edit self, kind: Size) -> List<Step>? {
+  require kind < @tables.bnf.kind_count
+
+  claim if result is some(steps) {
+    @history == old @history + steps and @input() == (old self).input() + [kind]
+  } else {
+    identical(self, old self)
+  }
+
   // This has to be asked first. The loop drops the optional rules that the token doesn't start, and
   // couldn't bring them back if it then met a mismatch.
   if not @accepts(kind) { return none }
 
   var steps = List<Step>()
-  while @pending.last() is some(:rule(rule)) {
-    guide = @tables.guides[rule]
-    alternative = guide.predicted[kind] else guide.shortest
-    steps.push(expand(@tables, edit @pending, rule, alternative))
-  }
+  loop {
+    invariant @history == old @history + steps and text_of(steps) == []
+    invariant starts(@tables.guides, @pending, kind)
 
-  _ = @pending.pop()
-  steps.push(:token(kind))
-  steps
+    step = @take_step(kind)
+    steps.push(step)
+    if step is :token(_) { return steps }
+  }
 }
 
 // Takes the next rules for as long as they can only match nothing. No token has a say in those, so
 // what they end needn't wait for one to become final.
 pub fn Parser.skip_empty_rules(edit self) -> List<Step> {
+  claim @history == old @history + result and @input() == (old self).input()
+
   var steps = List<Step>()
   while @pending.last() is some(:rule(rule)) and @tables.guides[rule].is_always_empty {
-    steps.push(expand(@tables, edit @pending, rule, @tables.guides[rule].shortest))
+    invariant @history == old @history + steps and text_of(steps) == []
+
+    steps.push(@take_step(none))
   }
 
   steps
@@ -45,23 +72,52 @@ pub fn Parser.skip_empty_rules(edit self) -> List<Step> {
 
 // Returns the steps that end the text in the fewest tokens.
 pub fn Parser.shortest_ending(self) -> List<Step> {
-  var pending = copy @pending, steps = List<Step>()
-  while pending.last() is some(symbol) {
-    match symbol {
-      :token(kind) => {
-        _ = pending.pop()
-        steps.push(:token(kind))
-      }
-      :rule(rule) => steps.push(expand(@tables, edit pending, rule, @tables.guides[rule].shortest))
-    }
+  claim is_parse(@tables.bnf, @history + result)
+  claim text_of(result).size == @shortfall()
+
+  var trial = copy self, steps = List<Step>()
+  while not trial.pending.is_empty() {
+    invariant identical(trial.tables, @tables) and trial.history == @history + steps
+    invariant text_of(steps).size + trial.shortfall() == @shortfall()
+
+    steps.push(trial.take_step(none))
   }
 
   steps
 }
 
-// Replaces the rule at the top of the stack with one of its alternatives.
-fn expand(tables: Tables, edit pending: List<Symbol>, rule: Size, alternative: Size) -> Step {
-  _ = pending.pop()
-  pending.extend(tables.bnf.rules[rule][alternative])
-  :expand(rule, alternative)
+// Matches the next symbol if it's a token. If it's a rule, this replaces it with the alternative
+// that the next token starts, or else with the shortest.
+fn Parser.take_step(edit self, next: Size?) -> Step {
+  claim @history == old @history + [result]
+  claim (result is :token(_)) == ((old @pending).last() is some(:token(_)))
+  claim if next is none {
+    matched_by(result).size + @shortfall() == (old self).shortfall()
+  }
+
+  claim if next is some(kind)
+      and kind < @tables.bnf.kind_count
+      and starts(@tables.guides, old @pending, kind) {
+    if result is :token(matched) { matched == kind } else { starts(@tables.guides, @pending, kind) }
+  }
+
+  symbol = @pending.pop() else panic("a step is only taken while something is pending")
+  step: Step = match symbol {
+    :token(kind) => :token(kind)
+    :rule(rule) => {
+      alternative = @tables.choose(rule, next)
+      symbols = @tables.bnf.rules[rule][alternative]
+      proof alternative_is_sound(@tables.bnf, @tables.guides, rule, alternative)
+      proof if next is some(kind) { starts_joined(@tables.guides, @pending, symbols, kind) }
+      @pending.extend(symbols)
+      :expand(rule, alternative)
+    }
+  }
+
+  proof one_more(@tables.bnf, [:rule(start_rule)], @history, old @pending, step)
+  @history = proof_only(@history + [step])
+  step
 }
+
+// The number of tokens that the guides say are still needed.
+spec fn Parser.shortfall(self) -> Int { least_length(@tables.guides, @pending) }

@@ -156,3 +156,25 @@ pub spec fn lists_follower(guides: [Guide], symbols: [Symbol], kind: Int, is_aft
   lists_follower(guides, rest, kind, is_after)
     and if can_follow and first is :rule(rule) { follows(guides, rule, kind) }
 }
+
+pub proof fn alternative_is_sound(grammar: Bnf, guides: [Guide], rule: Size, alternative: Size) {
+  require are_sound(grammar, guides), bnf.has_alternative(grammar, rule, alternative)
+
+  spec symbols = grammar.rules[rule][alternative]
+  claim fits_length(guides, rule, alternative, symbols)
+  claim every kind in 0..grammar.kind_count { fits_kind(guides, rule, alternative, symbols, kind) }
+
+  prove is_sound_rule(grammar, guides, rule)
+  prove is_sound(grammar, guides, rule, alternative)
+}
+
+pub proof fn starts_joined(guides: [Guide], below: [Symbol], top: [Symbol], kind: Size) {
+  claim starts(guides, below + top, kind)
+    == (starts(guides, top, kind)
+      or (least_length(guides, top) == 0 and starts(guides, below, kind)))
+
+  if top.size > 0 {
+    starts_joined(guides, below, top[..top.size - 1], kind)
+    prove (below + top)[..below.size + top.size - 1] == below + top[..top.size - 1]
+  }
+}

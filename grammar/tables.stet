@@ -1,7 +1,7 @@
 // A grammar together with what a parser looks up about it.
 import ./bnf { Bnf, Defect, Symbol }
 import ./lookahead { Guide, guides_for }
-import ./soundness { are_sound, check_guides }
+import ./soundness { are_sound, check_guides, least_length, starts }
 
 pub type Tables { pub readonly bnf: Bnf, pub readonly guides: List<Guide> }
   claim are_sound(@bnf, @guides)
@@ -18,7 +18,11 @@ pub fn Tables.is_optional(self, symbol: Symbol) -> Bool {
 
 // Whether some text that matches these symbols starts with this kind of token.
 pub fn Tables.can_start(self, symbols: [Symbol], kind: Size) -> Bool {
-  for symbol in reverse symbols {
+  claim result == starts(@guides, symbols, kind)
+
+  for at, symbol in reverse symbols {
+    invariant starts(@guides, symbols, kind) == starts(@guides, symbols[..at], kind)
+
     match symbol {
       :token(wanted) => return wanted == kind
       :rule(rule) => if @guides[rule].predicted[kind] is not none { return true }
@@ -32,6 +36,15 @@ pub fn Tables.can_start(self, symbols: [Symbol], kind: Size) -> Bool {
 
 // Whether these symbols can match nothing at all.
 pub fn Tables.can_skip(self, symbols: [Symbol]) -> Bool {
+  claim result == (least_length(@guides, symbols) == 0)
+
   // A symbol that's required is usually near the top of a stack.
   symbols.find_last_where(symbol => not @is_optional(symbol)) is none
+}
+
+// Returns the alternative that the next token starts, or else the shortest.
+pub fn Tables.choose(self, rule: Size, next: Size?) -> Size {
+  guide = @guides[rule]
+  kind = next else return guide.shortest
+  guide.predicted[kind] else guide.shortest
 }
