@@ -1,8 +1,15 @@
 // A predictive parser, which works on numbered kinds of token and builds no tree. It reports the
 // steps that it takes, and can work out the shortest way to end.
+part proofs/parser
+
 import ./grammar/bnf { Step, Symbol, start_rule }
-import ./grammar/derivations { after, is_parse, leads, matched_by, one_more, text_of }
-import ./grammar/soundness { alternative_is_sound, least_length, starts, starts_joined }
+import ./grammar/derivations {
+  Derivation, after, allows, carries_on, completes, is_forced, is_parse, leads, matched_by,
+  one_more, text_of,
+}
+import ./grammar/soundness {
+  alternative_is_sound, follows, least_length, lists_follower, starts, starts_joined,
+}
 import ./grammar/tables { Tables }
 
 pub type Parser {
@@ -16,12 +23,19 @@ pub type Parser {
 }
   claim leads(@tables.bnf, [:rule(start_rule)], @history, @pending)
   claim every method { identical(@tables, old @tables) }
+  claim every pub method {
+    if (old self).made_no_guess() { @made_no_guess() }
+  }
 
 // The kinds of the tokens that have been accepted.
 pub spec fn Parser.input(self) -> [Size] { text_of(@history) }
 
+// Whether the input left no choice about any step so far. Only `shortest_ending` guesses, on a
+// copy.
+pub spec fn Parser.made_no_guess(self) -> Bool { is_forced(@tables.bnf, @history, @input()) }
+
 pub fn Parser.new(take tables: Frozen<Tables>) -> Parser {
-  claim result.input() == []
+  claim result.input() == [] and result.made_no_guess()
 
   Parser { tables, pending: [:rule(start_rule)] }
 }
@@ -40,6 +54,13 @@ pub fn Parser.advance(edit self, kind: Size) -> List<Step>? {
     identical(self, old self)
   }
 
+  // A token is only refused if no valid text has it next.
+  claim if result is none and @made_no_guess() {
+    every other: Derivation { not completes(@tables.bnf, other.steps, @input() + [kind]) }
+  }
+
+  proof if @made_no_guess() { before_token(self, kind) }
+
   // This has to be asked first. The loop drops the optional rules that the token doesn't start, and
   // couldn't bring them back if it then met a mismatch.
   if not @accepts(kind) { return none }
@@ -48,8 +69,11 @@ pub fn Parser.advance(edit self, kind: Size) -> List<Step>? {
   loop {
     invariant @history == old @history + steps and text_of(steps) == []
     invariant starts(@tables.guides, @pending, kind)
+    invariant if (old self).made_no_guess() { is_forced(@tables.bnf, @history, @input() + [kind]) }
 
+    spec before = self
     step = @take_step(kind)
+    proof if (old self).made_no_guess() { token_forces_step(before, kind, step) }
     steps.push(step)
     if step is :token(_) { return steps }
   }
@@ -63,7 +87,9 @@ pub fn Parser.skip_empty_rules(edit self) -> List<Step> {
   var steps = List<Step>()
   while @pending.last() is some(:rule(rule)) and @tables.guides[rule].is_always_empty {
     invariant @history == old @history + steps and text_of(steps) == []
+    invariant if (old self).made_no_guess() { @made_no_guess() }
 
+    proof if @made_no_guess() { empty_rule_forces_step(self, rule) }
     steps.push(@take_step(none))
   }
 
@@ -73,7 +99,15 @@ pub fn Parser.skip_empty_rules(edit self) -> List<Step> {
 // Returns the steps that end the text in the fewest tokens.
 pub fn Parser.shortest_ending(self) -> List<Step> {
   claim is_parse(@tables.bnf, @history + result)
-  claim text_of(result).size == @shortfall()
+  claim if @made_no_guess() {
+    every other: Derivation {
+      if completes(@tables.bnf, other.steps, @input()) {
+        text_of(other.steps).size >= @input().size + text_of(result).size
+      }
+    }
+  }
+
+  proof if @made_no_guess() { no_ending_is_shorter(self) }
 
   var trial = copy self, steps = List<Step>()
   while not trial.pending.is_empty() {
@@ -90,7 +124,7 @@ pub fn Parser.shortest_ending(self) -> List<Step> {
 // that the next token starts, or else with the shortest.
 fn Parser.take_step(edit self, next: Size?) -> Step {
   claim @history == old @history + [result]
-  claim (result is :token(_)) == ((old @pending).last() is some(:token(_)))
+  claim (old self).would_take(result, next)
   claim if next is none {
     matched_by(result).size + @shortfall() == (old self).shortfall()
   }
@@ -121,3 +155,19 @@ fn Parser.take_step(edit self, next: Size?) -> Step {
 
 // The number of tokens that the guides say are still needed.
 spec fn Parser.shortfall(self) -> Int { least_length(@tables.guides, @pending) }
+
+spec fn Parser.would_take(self, step: Step, next: Size?) -> Bool {
+  match step {
+    :token(kind) => @pending.last() == :token(kind)
+    :expand(rule, alternative) => {
+      guide = @tables.guides.get(rule) else return false
+      predicted = if next is some(kind) {
+        soundness.prediction(@tables.guides, rule, kind)
+      } else {
+        none
+      }
+
+      allows(@tables.bnf, @pending, step) and alternative == (predicted else guide.shortest)
+    }
+  }
+}

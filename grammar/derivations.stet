@@ -7,6 +7,22 @@ pub spec fn is_parse(grammar: Bnf, steps: [Step]) -> Bool {
   leads(grammar, [:rule(start_rule)], steps, [])
 }
 
+// Lets a claim range over lists of steps, however long.
+pub spec data Derivation { steps: List<Step> }
+
+// Whether these steps parse a whole text that starts with this input.
+pub spec fn completes(grammar: Bnf, steps: [Step], input: [Size]) -> Bool {
+  is_parse(grammar, steps) and input.is_prefix_of(text_of(steps))
+}
+
+// Whether every parse of every text that starts with this input begins with these steps.
+pub spec fn is_forced(grammar: Bnf, steps: [Step], input: [Size]) -> Bool {
+  opaque
+  every other: Derivation {
+    if completes(grammar, other.steps, input) { steps.is_prefix_of(other.steps) }
+  }
+}
+
 // Returns the kinds of the tokens that these steps match.
 pub spec fn text_of(steps: [Step]) -> [Size] { steps.flat_map(step => matched_by(step)) }
 

@@ -178,3 +178,21 @@ pub proof fn starts_joined(guides: [Guide], below: [Symbol], top: [Symbol], kind
     prove (below + top)[..below.size + top.size - 1] == below + top[..top.size - 1]
   }
 }
+
+pub proof fn followers_joined(
+  guides: [Guide],
+  below: [Symbol],
+  top: [Symbol],
+  kind: Size,
+  is_after: Bool,
+) {
+  require lists_follower(guides, below, kind, false), lists_follower(guides, top, kind, is_after)
+  require if starts(guides, below, kind) { is_after }
+  claim lists_follower(guides, below + top, kind, false)
+
+  if top.size > 0 {
+    followers_joined(guides, below, top[..top.size - 1], kind, is_after)
+    starts_joined(guides, below, top[..top.size - 1], kind)
+    prove (below + top)[..below.size + top.size - 1] == below + top[..top.size - 1]
+  }
+}
