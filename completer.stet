@@ -4,6 +4,7 @@ pub module
 
 import ./grammar
 import ./grammar/bnf { Step }
+import ./grammar/derivations { Derivation, completes, text_of }
 import ./grammar/errors
 import ./parser { Parser }
 import ./snapshot
@@ -44,9 +45,12 @@ pub type Completer {
   finals: SharedList<Entry>,
   pub readonly is_finished: Bool = false,
 }
+  claim identical(@parser.tables, @grammar.tables) and @parser.made_no_guess()
   claim every method { @continues(old self) }
 
 pub fn Completer.new(grammar: Grammar) -> Completer {
+  claim result.input() == [] and not result.is_finished
+
   var completer = Completer {
     grammar,
     parser: Parser.new(grammar.tables),
@@ -61,6 +65,12 @@ pub fn Completer.new(grammar: Grammar) -> Completer {
 // Adds the next token. If no valid text could have it next, this fails and changes nothing.
 pub fn Completer.push(edit self, kind: Str, text: Str) fails Refusal {
   claim if fails { identical(self, old self) }
+  claim if @grammar.kind_number(kind) is some(number) and not @is_finished {
+    longer = (old self).input() + [number]
+    if succeeds { @input() == longer } else { not @can_complete(longer) }
+  } else {
+    fails
+  }
 
   number = @grammar.kind_number(kind) else fail :unknown_kind(kind)
   if @is_finished { fail :unexpected(kind, []) }
@@ -71,6 +81,7 @@ pub fn Completer.push(edit self, kind: Str, text: Str) fails Refusal {
 // Says that the input is over, which makes every node final, and refuses any later token. If the
 // input isn't valid as it stands, this fails and changes nothing.
 pub fn Completer.finish(edit self) fails Refusal {
+  claim @input() == (old self).input()
   claim if fails { identical(self, old self) }
 
   if not @is_complete() { fail :incomplete(@expected()) }
@@ -104,13 +115,29 @@ pub fn Completer.is_complete(self) -> Bool { @parser.is_complete() }
 // Returns the fewest tokens that make the input valid, each with its kind's placeholder as its
 // text.
 pub fn Completer.completion(self) -> List<Token> {
+  // The input followed by the result is a valid text.
+  claim any parse: Derivation {
+    @is_completed_by(parse) and @are_placeholders(result, text_of(parse.steps)[@input().size..])
+  }
+
+  // No valid text that starts with the input is shorter.
+  claim every other: Derivation {
+    if @is_completed_by(other) { text_of(other.steps).size >= @input().size + result.size }
+  }
+
+  steps = @parser.shortest_ending()
   var tokens = List<Token>()
-  for step in @ending() {
+  for at, step in steps {
+    invariant @are_placeholders(tokens, text_of(steps[..at]))
+
     :token(number) = step else continue
     kind = @grammar.kinds()[number]
     tokens.push(Token { kind: kind.name, text: kind.placeholder })
   }
 
+  spec parse = Derivation { steps: @parser.history + steps }
+  prove text_of(parse.steps) == @input() + text_of(steps)
+  prove @is_completed_by(parse) and @are_placeholders(tokens, text_of(parse.steps)[@input().size..])
   tokens
 }
 
@@ -120,6 +147,29 @@ pub fn Completer.snapshot(self) -> Snapshot {
   var trial = copy @builder
   others = trial.follow(@grammar, @ending(), kind => @grammar.kinds()[kind].placeholder)
   snapshot.assemble(@grammar, @finals, others)
+}
+
+// The claims above are written in terms of these definitions, which are never compiled.
+
+// The numbers of the kinds of token that have been accepted.
+spec fn Completer.input(self) -> [Size] { @parser.input() }
+
+// Whether this is a parse of a whole text that starts with the input.
+spec fn Completer.is_completed_by(self, parse: Derivation) -> Bool {
+  completes(@grammar.tables.bnf, parse.steps, @input())
+}
+
+// Whether any valid text starts with these kinds.
+spec fn Completer.can_complete(self, start: [Size]) -> Bool {
+  any parse: Derivation { completes(@grammar.tables.bnf, parse.steps, start) }
+}
+
+spec fn Completer.are_placeholders(self, tokens: [Token], numbers: [Size]) -> Bool {
+  tokens.size == numbers.size and every i, token in tokens {
+    @grammar.kinds().get(numbers[i]) is some(kind)
+      and token.kind == kind.name
+      and token.text == kind.placeholder
+  }
 }
 
 // Whether this has all the final nodes that an earlier state had.
