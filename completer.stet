@@ -135,9 +135,8 @@ pub fn Completer.completion(self) -> List<Token> {
     tokens.push(Token { kind: kind.name, text: kind.placeholder })
   }
 
-  spec parse = Derivation { steps: @parser.history + steps }
-  prove text_of(parse.steps) == @input() + text_of(steps)
-  prove @is_completed_by(parse) and @are_placeholders(tokens, text_of(parse.steps)[@input().size..])
+  // This is the parse that the first claim speaks of.
+  prove @is_completed_by(Derivation { steps: @parser.history + steps })
   tokens
 }
 

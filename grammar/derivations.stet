@@ -64,13 +64,10 @@ pub proof fn carries_on(
 
   if done.first() is some(step) {
     carries_on(grammar, after(grammar, stack, step), done[1..], middle, more, end)
-    prove (done + more)[1..] == done[1..] + more
   }
 }
 
 pub proof fn one_more(grammar: Bnf, stack: [Symbol], done: [Step], middle: [Symbol], step: Step) {
   require leads(grammar, stack, done, middle), allows(grammar, middle, step)
   claim leads(grammar, stack, done + [step], after(grammar, middle, step))
-
-  carries_on(grammar, stack, done, middle, [step], after(grammar, middle, step))
 }

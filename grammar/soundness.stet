@@ -7,11 +7,7 @@ pub fn check_guides(grammar: Bnf, guides: [Guide]) -> Bool {
   claim if result { are_sound(grammar, guides) }
 
   for rule, alternatives in grammar.rules {
-    invariant every done in 0..rule { is_sound_rule(grammar, guides, done) }
-
     for alternative, symbols in alternatives {
-      invariant every done in 0..alternative { is_sound(grammar, guides, rule, done) }
-
       if not check_length(guides, rule, alternative, symbols) { return false }
       for kind in 0..grammar.kind_count {
         invariant every done in 0..kind { fits_kind(guides, rule, alternative, symbols, done) }
@@ -28,9 +24,7 @@ fn check_length(guides: [Guide], rule: Size, alternative: Size, symbols: [Symbol
   claim if result { fits_length(guides, rule, alternative, symbols) }
 
   var length: i128 = 0
-  for at, symbol in symbols {
-    invariant length == least_length(guides, symbols[..at])
-
+  for symbol in symbols {
     length += if symbol is :rule(inner) { guides[inner].length } else { 1 }
   }
 
@@ -163,9 +157,6 @@ pub proof fn alternative_is_sound(grammar: Bnf, guides: [Guide], rule: Size, alt
   spec symbols = grammar.rules[rule][alternative]
   claim fits_length(guides, rule, alternative, symbols)
   claim every kind in 0..grammar.kind_count { fits_kind(guides, rule, alternative, symbols, kind) }
-
-  prove is_sound_rule(grammar, guides, rule)
-  prove is_sound(grammar, guides, rule, alternative)
 }
 
 pub proof fn starts_joined(guides: [Guide], below: [Symbol], top: [Symbol], kind: Size) {
@@ -173,10 +164,7 @@ pub proof fn starts_joined(guides: [Guide], below: [Symbol], top: [Symbol], kind
     == (starts(guides, top, kind)
       or (least_length(guides, top) == 0 and starts(guides, below, kind)))
 
-  if top.size > 0 {
-    starts_joined(guides, below, top[..top.size - 1], kind)
-    prove (below + top)[..below.size + top.size - 1] == below + top[..top.size - 1]
-  }
+  if top.size > 0 { starts_joined(guides, below, top[..top.size - 1], kind) }
 }
 
 pub proof fn followers_joined(
@@ -193,6 +181,5 @@ pub proof fn followers_joined(
   if top.size > 0 {
     followers_joined(guides, below, top[..top.size - 1], kind, is_after)
     starts_joined(guides, below, top[..top.size - 1], kind)
-    prove (below + top)[..below.size + top.size - 1] == below + top[..top.size - 1]
   }
 }

@@ -20,9 +20,7 @@ pub fn Tables.is_optional(self, symbol: Symbol) -> Bool {
 pub fn Tables.can_start(self, symbols: [Symbol], kind: Size) -> Bool {
   claim result == starts(@guides, symbols, kind)
 
-  for at, symbol in reverse symbols {
-    invariant starts(@guides, symbols, kind) == starts(@guides, symbols[..at], kind)
-
+  for symbol in reverse symbols {
     match symbol {
       :token(wanted) => return wanted == kind
       :rule(rule) => if @guides[rule].predicted[kind] is not none { return true }

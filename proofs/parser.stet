@@ -16,9 +16,7 @@ proof fn goes_on_from_pending(parser: Parser, other: Derivation, more: [Size]) {
   claim leads(parser.tables.bnf, parser.pending, rest, [])
   claim text_of(other.steps) == parser.input() + text_of(rest) and more.is_prefix_of(text_of(rest))
 
-  prove other.steps == parser.history + rest
   carries_on(parser.tables.bnf, [:rule(start_rule)], parser.history, parser.pending, rest, [])
-  prove text_of(parser.history + rest) == parser.input() + text_of(rest)
 }
 
 proof fn no_ending_is_shorter(parser: Parser) {
@@ -47,13 +45,6 @@ proof fn before_token(parser: Parser, kind: Size) {
     }
   }
 
-  prove every other: Derivation {
-    if completes(grammar, other.steps, longer) { parser.history.is_prefix_of(other.steps) }
-  } by {
-    prove completes(grammar, other.steps, parser.input())
-  }
-
-  prove is_forced(grammar, parser.history, longer)
   prove every other: Derivation {
     if completes(grammar, other.steps, longer) {
       starts(parser.tables.guides, parser.pending, kind)
@@ -101,13 +92,10 @@ proof fn first_step_is_predicted(parser: Parser, rest: [Step], kind: Size, step:
     text_of_first(rest)
     first_token_starts(parser.tables, after(grammar, stack, rest[0]), rest[1..], kind)
     starts_joined(guides, stack[..stack.size - 1], grammar.rules[rule][alternative], kind)
+
+    // The other parse's alternative and the parser's own both fit the guides.
     alternative_is_sound(grammar, guides, rule, alternative)
-    prove soundness.fits_kind(guides, rule, alternative, grammar.rules[rule][alternative], kind)
-    if step is :expand(_, taken) {
-      alternative_is_sound(grammar, guides, rule, taken)
-      prove soundness.fits_kind(guides, rule, taken, grammar.rules[rule][taken], kind)
-      prove alternative == taken
-    }
+    if step is :expand(_, taken) { alternative_is_sound(grammar, guides, rule, taken) }
   }
 }
 
@@ -140,6 +128,8 @@ proof fn least_length_is_least(tables: Tables, stack: [Symbol], steps: [Step]) {
   if steps.first() is some(step) {
     text_of_first(steps)
     least_length_is_least(tables, after(tables.bnf, stack, step), steps[1..])
+
+    // No alternative is shorter than its rule's length.
     if step is :expand(rule, alternative) {
       alternative_is_sound(tables.bnf, tables.guides, rule, alternative)
     }
@@ -172,7 +162,6 @@ proof fn followers_stay_listed(
 
   if steps.first() is some(step) {
     if step is :expand(rule, alternative) {
-      alternative_is_sound(tables.bnf, tables.guides, rule, alternative)
       soundness.followers_joined(
         tables.guides,
         stack[..stack.size - 1],
@@ -189,6 +178,4 @@ proof fn followers_stay_listed(
 proof fn text_of_first(steps: [Step]) {
   require steps.size > 0
   claim text_of(steps) == matched_by(steps[0]) + text_of(steps[1..])
-
-  prove steps == [steps[0]] + steps[1..]
 }
