@@ -15,3 +15,15 @@
 6. A snapshot is the whole parse tree of my input and its completion, and nothing that I typed is
    labeled invented.
 7. A grammar for which these can't hold is refused when I give it, and not halfway through my input.
+
+## Other rules
+- Quotes are only a way to spell a kind's name, so `"string"` and `string` are the same kind.
+- A rule can't have the name of a kind that's in the placeholders, and neither can be given twice.
+- A blank alternative is refused, so that a stray `|` can't make a rule optional.
+- A rule that the first one never reaches is ignored, though its names still have to be defined.
+- A grammar is refused if a rule's shortest text has more than 2^56 tokens. Below that, a completion
+  or a tree that's too large for memory isn't refused.
+- A rule that matches nothing still has a node. It's invented until the input has got past it, or
+  until it comes next and no token could ever be part of it.
+- `expected` lists the kinds in the order of the placeholders, and then of the quotes in the rules.
+- After `finish`, every token is refused, and a second `finish` does nothing.
