@@ -51,6 +51,11 @@ test "a kind can't have two placeholders" {
   }
 }
 
+test "a problem in the placeholders has no line to point to" {
+  error = GrammarError { problem: :defined_twice("b"), position: none }
+  expect "{error}" == "in the placeholders: b is defined twice"
+}
+
 test "parentheses can be nested to any depth" {
   expect plain("a = {"(".repeat(100_000)}word{")".repeat(100_000)}") == "a = <word>"
 }
