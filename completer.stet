@@ -82,7 +82,8 @@ pub fn Completer.push(edit self, kind: Str, text: Str) fails Refusal {
 // input isn't valid as it stands, this fails and changes nothing.
 pub fn Completer.finish(edit self) fails Refusal {
   claim @input() == (old self).input()
-  claim if fails { identical(self, old self) }
+  claim succeeds == (old self).is_complete()
+  claim if succeeds { @is_finished } else { identical(self, old self) }
 
   if not @is_complete() { fail :incomplete(@expected()) }
   @record(@ending())
