@@ -89,8 +89,9 @@ For every grammar that's accepted, and every call that returns:
 - The input followed by `completion()` parses, and no completion has fewer tokens.
 - `push` only refuses a token if no valid text could have it next, or the input was finished. A token
   that it accepts joins the input, so by the line above some valid text does have it next.
-- A `push` or a `finish` that fails changes nothing.
-- A node labeled final keeps its label, name, text and descendants in every later snapshot.
+- A `push` or a `finish` that fails changes nothing. `finish` succeeds exactly when `is_complete()`.
+- A node labeled final keeps its label, name and text in every later snapshot, and the same nodes are
+  stored below it.
 
 The first two are about kinds of token, and the plain numbered rules that a grammar's text is turned
 into. They rely on tables that are checked at run time, each time that a grammar is built. The check
@@ -101,5 +102,5 @@ These are only tested, mostly against slow models on random grammars:
 - Reading a grammar's text and numbering its names, and which grammars are accepted.
 - That a snapshot is the parse tree of the input and its completion, with the texts that were pushed,
   and that each node has the right label.
-- `expected`, `is_complete`, and when `finish` fails.
+- What `expected` and `is_complete` return, and how `children` and `tokens` list the stored nodes.
 - That every call returns, without a panic.
