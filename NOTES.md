@@ -5,6 +5,9 @@
   arrives whole, with its kind, and its text is never examined.
 - **When is the input over?** A list that could take another item is still growing, so some texts
   would never be all final. `finish` was added to let the caller say that no more will come.
+- **How large may a grammar's trees be?** The spec sets no limit, but 40 short rules can make one
+  token need 2^40 nodes, which would break rule 7. So `Grammar.new` has `max_nodes_per_token`. Its
+  default of 100,000 is a guess: a few megabytes, and ten times what the largest test grammar needs.
 
 ## Rules that must always hold
 1. My input followed by its completion always parses.
@@ -15,14 +18,15 @@
 6. A snapshot is the whole parse tree of my input and its completion, and nothing that I typed is
    labeled invented.
 7. A grammar for which these can't hold is refused when I give it, and not halfway through my input.
+   So no token adds more than `max_nodes_per_token` nodes to my tree.
 
 ## Other rules
 - Quotes are only a way to spell a kind's name, so `"string"` and `string` are the same kind.
 - A rule can't have the name of a kind that's in the placeholders, and neither can be given twice.
 - A blank alternative is refused, so that a stray `|` can't make a rule optional.
 - A rule that the first one never reaches is ignored, though its names still have to be defined.
-- A grammar is refused if a rule's shortest text has more than 2^56 tokens. Below that, a completion
-  or a tree that's too large for memory isn't refused.
+- A rule whose shortest text has more than 2^56 tokens is refused as `too_long`, whatever the limit.
+  `too_large` is only reported of a grammar that has no other problem.
 - A rule that matches nothing still has a node. It's invented until the input has got past it, or
   until it comes next and no token could ever be part of it.
 - `expected` lists the kinds in the order of the placeholders, and then of the quotes in the rules.

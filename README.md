@@ -56,6 +56,12 @@ The next token has to decide each choice, so the grammar is LL(1). One that isn'
 that can never end, fails with a `GrammarError`, which says where and why. If two alternatives are
 equally short, a completion uses the first.
 
+A few rules can describe a tree that no memory could hold, even for a short text, as `r0 = r1 r1`,
+`r1 = r2 r2` and so on do. So a grammar is also refused if a rule's tree can have more than 100,000
+nodes while it holds at most one token of the input. Here each use of a `?`, `*`, `+` or a choice in
+parentheses counts as a node too. To change that limit, pass `max_nodes_per_token` to `Grammar.new`.
+Every token may add that many, so if strangers write your grammars, lower it and limit the input.
+
 ## Calls
 
 | On a `Completer` | |

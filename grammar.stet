@@ -11,9 +11,17 @@ type Names { kinds: List<Kind>, kind_numbers: Map<Text, Size>, origins: List<Ori
 
 // `rules` is in the notation that README.md describes, and a whole text matches the first of them.
 // Each placeholder is a kind of token, with the text to use when such a token has to be invented.
-pub fn Grammar.new(rules: Str, placeholders: [(Str, Str)] = []) -> Grammar fails GrammarError {
+// A few rules can describe a tree that no memory could hold, so a grammar is refused if a rule's
+// tree can have more than `max_nodes_per_token` nodes when it has at most one token of the input.
+pub fn Grammar.new(
+  rules: Str,
+  placeholders: [(Str, Str)] = [],
+  max_nodes_per_token: Size = 100_000,
+) -> Grammar fails GrammarError {
   definition = notation.read(rules, placeholders)
-  tables = Tables.new(definition.bnf) catch defect { fail explain(defect, definition, rules) }
+  tables = Tables.new(definition.bnf, max_nodes_per_token) catch defect {
+    fail explain(defect, definition, rules)
+  }
 
   var kind_numbers = Map<Text, Size>()
   for number, kind in definition.kinds { kind_numbers[kind.name] = number }
@@ -27,6 +35,7 @@ fn explain(defect: Defect, definition: Definition, rules: Str) -> GrammarError {
   error_at(rules, origin.offset, match defect.flaw {
     :endless => :endless(origin.name)
     :too_long => :too_long(origin.name)
+    :too_large(limit) => :too_large(origin.name, limit)
     :left_recursive => :left_recursive(origin.name)
     :ambiguous_empty => :ambiguous_empty(origin.name)
     :conflict(kind) => :conflict(origin.name, definition.kinds[kind].name)

@@ -27,7 +27,14 @@ pub fn rules_in(symbols: [Symbol]) -> List<Int> {
 
 // Why a rule can't be parsed or completed.
 pub data Defect { rule: Size, flaw: Flaw }
-pub type Flaw = endless | too_long | left_recursive | ambiguous_empty | conflict(Size)
+
+pub type Flaw =
+  | endless
+  | too_long
+  | too_large(Size)
+  | left_recursive
+  | ambiguous_empty
+  | conflict(Size)
 
 pub spec fn has_alternative(grammar: Bnf, rule: Int, alternative: Int) -> Bool {
   0 <= rule < grammar.rules.size and 0 <= alternative < grammar.rules[rule].size

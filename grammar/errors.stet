@@ -1,13 +1,15 @@
 // The reasons why a grammar is refused.
 import scan
 
-// Each case from `endless` on holds the name of a rule, and a conflict also has a kind of token.
+// Each case from `endless` on holds the name of a rule. A conflict also has a kind of token, and
+// `too_large` has the limit.
 pub type Problem =
   | syntax(Text)
   | undefined(Text)
   | defined_twice(Text)
   | endless(Text)
   | too_long(Text)
+  | too_large(Text, Size)
   | left_recursive(Text)
   | ambiguous_empty(Text)
   | conflict(Text, Text)
@@ -27,6 +29,8 @@ Problem is Shown {
       :defined_twice(name) => "{name} is defined twice"
       :endless(rule) => "{rule} can never end"
       :too_long(rule) => "the shortest text for {rule} has more tokens than a list can hold"
+      :too_large(rule, limit) =>
+        "{rule} can need more than {limit} nodes at once, which is max_nodes_per_token"
       :left_recursive(rule) => "{rule} can start with itself, so write it with * or + instead"
       :ambiguous_empty(rule) => "{rule} can match nothing in more than one way"
       :conflict(rule, kind) => "the token \"{kind}\" doesn't decide this choice in {rule}"

@@ -2,12 +2,18 @@
 import graph { Graph }
 import ./bnf { Alternative, Bnf, Defect, Symbol, rules_in }
 import ./lengths { shortest_lengths }
+import ./sizes { measure_trees }
 
 // What a parser needs to know about one rule. The lists are indexed by kind of token.
 pub data Guide {
   // The number of tokens in the rule's shortest text, and the first alternative that's as short.
   length: Size,
   shortest: Size,
+
+  // The number of nodes in that text's tree, counting helpers, and the most that are added to it
+  // when the rule gets its first token.
+  size: Size = 0,
+  growth: Size = 0,
 
   // The alternative that can start with each kind, if any can.
   predicted: List<Size?>,
@@ -19,7 +25,7 @@ pub data Guide {
   is_always_empty: Bool,
 }
 
-pub fn guides_for(grammar: Bnf) -> List<Guide> fails Defect {
+pub fn guides_for(grammar: Bnf, max_nodes: Size) -> List<Guide> fails Defect {
   lengths = shortest_lengths(grammar)
   var guides = List<Guide>()
   for rule, length in lengths {
@@ -52,6 +58,7 @@ pub fn guides_for(grammar: Bnf) -> List<Guide> fails Defect {
     }
   }
 
+  measure_trees(grammar, edit guides, starts_with, max_nodes)
   guides
 }
 
@@ -68,7 +75,7 @@ fn length_of(symbol: Symbol, lengths: [Size]) -> Size {
 
 // Returns the symbols that a sequence's first token could belong to: its first symbol, and the next
 // for as long as those can match nothing.
-fn leading(symbols: [Symbol], lengths: [Size]) -> [Symbol] {
+pub fn leading(symbols: [Symbol], lengths: [Size]) -> [Symbol] {
   from symbols
 
   symbols[symbols.find_last_where(symbol => length_of(symbol, lengths) > 0) else 0..]

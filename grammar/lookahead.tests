@@ -2,7 +2,7 @@ import ./notation
 
 // The kinds a, b and c are numbered 0, 1 and 2.
 fn guides_of(rules: Str) -> List<Guide> {
-  guides_for(notation.read(rules, [("a", "a"), ("b", "b"), ("c", "c")]).bnf)
+  guides_for(notation.read(rules, [("a", "a"), ("b", "b"), ("c", "c")]).bnf, 100)
 }
 
 test "a token picks its alternative through rules that can match nothing" {

@@ -13,7 +13,7 @@ type Damage =
 
 test "the check passes real guides, and catches each kind of mistake" {
   grammar = notation.read("s = t b | c c  t = a | ()", [("a", "a"), ("b", "b"), ("c", "c")]).bnf
-  var guides = guides_for(grammar)
+  var guides = guides_for(grammar, 100)
   expect check_guides(grammar, guides)
 
   match each(Damage.all) {

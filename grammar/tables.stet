@@ -6,8 +6,8 @@ import ./soundness { are_sound, check_guides, least_length, starts }
 pub type Tables { pub readonly bnf: Bnf, pub readonly guides: List<Guide> }
   claim are_sound(@bnf, @guides)
 
-pub fn Tables.new(take grammar: Bnf) -> Tables fails Defect {
-  guides = guides_for(grammar)
+pub fn Tables.new(take grammar: Bnf, max_nodes: Size) -> Tables fails Defect {
+  guides = guides_for(grammar, max_nodes)
   if not check_guides(grammar, guides) { panic("the analysis of a grammar is sound") }
   Tables { bnf: grammar, guides }
 }

@@ -1,0 +1,61 @@
+// A grammar whose trees are too large is refused when it's given, and not halfway through an input.
+import completer { Completer, Grammar, GrammarError }
+
+// r0's tree has 2^times copies of the leaf.
+fn doubling(times: Int, leaf: Str) -> Text {
+  List.filled_by(times, i => "\nr{i} = r{i + 1} r{i + 1}").join("") + "\nr{times} = {leaf}"
+}
+
+fn verdict(rules: Str) -> Text {
+  _ = Grammar.new(rules) catch e { return "{e}" }
+  "accepted"
+}
+
+test "a huge tree is refused, wherever it is and whether or not it has tokens" {
+  start = each(`s = "b" | "a" r0`, `s = r0`, `s = "b" | r0 "a"`, `s = ("a" "b" r0)*`)
+  expect verdict(start + doubling(40, "()"))
+    == "line 26, column 1: r24 can need more than 100000 nodes at once, which is max_nodes_per_token"
+  expect verdict(start + doubling(40, `"x"`)).contains("r24 can need more than")
+}
+
+test "trees that are each small enough are refused if one token brings them all" {
+  big = doubling(15, "()")
+  expect verdict(`s = "b" | "a" r0` + big) == "accepted"
+  expect verdict(`s = "b" | "a" r0 r0` + big).contains(": s can need more than")
+  expect verdict(`s = "b" | t r0  t = "c" | "a" r0` + big).contains(": s can need more than")
+  expect verdict(`s = "b" | "d"? t r0  t = "c" | "a" r0` + big).contains(": s can need more than")
+
+  // Here it takes a second token to bring the second tree.
+  expect verdict(`s = "b" | "d" t r0  t = "c" | "a" r0` + big) == "accepted"
+}
+
+test "the limit is exact, and a caller can raise it" {
+  rules = `s = "b" | "a" r0` + doubling(16, "()")
+  needed = (1 << 17) + 1
+  expect Grammar.new(rules, max_nodes_per_token: needed - 1) fails GrammarError {
+    problem: :too_large("s", 131_072),
+    ..,
+  }
+
+  var completer = Completer.new(Grammar.new(rules, max_nodes_per_token: needed))
+  completer.push("a", "a")
+  expect completer.snapshot().node_count() == needed
+}
+
+fn least_limit(rules: Str) -> Int? {
+  for limit in 0..20 {
+    _ = Grammar.new(rules, max_nodes_per_token: limit) catch _ { continue }
+    return limit
+  }
+
+  none
+}
+
+test least_limit {
+  `s = ()`                          => 1
+  `s = "a" | "b" "c"`               => 3
+  `s = "a"*`                        => 4
+  `s = "(" s ")" | ()`              => 4
+  `s = t u  t = "a" "a" | ()  u = "b" "b" "b" | ()` => 6
+  `s = "a" e e e | "b" "b"  e = ()` => 5
+}
