@@ -2,13 +2,14 @@
 // steps that it takes, and can work out the shortest way to end.
 part proofs/parser
 
-import ./grammar/bnf { Step, Symbol, start_rule }
+import ./grammar/bnf { Step, Symbol, has_symbols, start_rule }
 import ./grammar/derivations {
   Derivation, after, allows, carries_on, completes, is_forced, is_parse, leads, matched_by,
   one_more, text_of,
 }
 import ./grammar/soundness {
-  alternative_is_sound, follows, least_length, lists_follower, starts, starts_joined,
+  alternative_is_sound, follows, growth_by, least_length, lists_follower, starts, starts_joined,
+  tree_size,
 }
 import ./grammar/tables { Tables }
 
@@ -22,6 +23,7 @@ pub type Parser {
   pub readonly history: ProofOnly<List<Step>> = proof_only([]),
 }
   claim leads(@tables.bnf, [:rule(start_rule)], @history, @pending)
+  claim has_symbols(@tables.bnf, @pending)
   claim every method { identical(@tables, old @tables) }
   claim every pub method {
     if (old self).made_no_guess() { @made_no_guess() }
@@ -48,6 +50,8 @@ pub fn Parser.is_complete(self) -> Bool { @tables.can_skip(@pending) }
 pub fn Parser.advance(edit self, kind: Size) -> List<Step>? {
   require kind < @tables.bnf.kind_count
 
+  claim never panics
+  claim terminates
   claim if result is some(steps) {
     @history == old @history + steps and @input() == (old self).input() + [kind]
   } else {
@@ -70,6 +74,7 @@ pub fn Parser.advance(edit self, kind: Size) -> List<Step>? {
     invariant @history == old @history + steps and text_of(steps) == []
     invariant starts(@tables.guides, @pending, kind)
     invariant if (old self).made_no_guess() { is_forced(@tables.bnf, @history, @input() + [kind]) }
+    decreases steps_left(@tables, @pending, kind)
 
     spec before = self
     step = @take_step(kind)
@@ -82,12 +87,15 @@ pub fn Parser.advance(edit self, kind: Size) -> List<Step>? {
 // Takes the next rules for as long as they can only match nothing. No token has a say in those, so
 // what they end needn't wait for one to become final.
 pub fn Parser.skip_empty_rules(edit self) -> List<Step> {
+  claim never panics
+  claim terminates
   claim @history == old @history + result and @input() == (old self).input()
 
   var steps = List<Step>()
   while @pending.last() is some(:rule(rule)) and @tables.guides[rule].is_always_empty {
     invariant @history == old @history + steps and text_of(steps) == []
     invariant if (old self).made_no_guess() { @made_no_guess() }
+    decreases steps_left(@tables, @pending, none)
 
     proof if @made_no_guess() { empty_rule_forces_step(self, rule) }
     steps.push(@take_step(none))
@@ -98,6 +106,8 @@ pub fn Parser.skip_empty_rules(edit self) -> List<Step> {
 
 // Returns the steps that end the text in the fewest tokens.
 pub fn Parser.shortest_ending(self) -> List<Step> {
+  claim never panics
+  claim terminates
   claim is_parse(@tables.bnf, @history + result)
   claim if @made_no_guess() {
     every other: Derivation {
@@ -113,6 +123,7 @@ pub fn Parser.shortest_ending(self) -> List<Step> {
   while not trial.pending.is_empty() {
     invariant identical(trial.tables, @tables) and trial.history == @history + steps
     invariant text_of(steps).size + trial.shortfall() == @shortfall()
+    decreases steps_left(@tables, trial.pending, none)
 
     steps.push(trial.take_step(none))
   }
@@ -123,27 +134,21 @@ pub fn Parser.shortest_ending(self) -> List<Step> {
 // Matches the next symbol if it's a token. If it's a rule, this replaces it with the alternative
 // that the next token starts, or else with the shortest.
 fn Parser.take_step(edit self, next: Size?) -> Step {
+  proved require can_step(@tables, @pending, next)
+
+  claim never panics
   claim @history == old @history + [result]
-  claim (old self).would_take(result, next)
-  claim if next is none {
-    matched_by(result).size + @shortfall() == (old self).shortfall()
-  }
+  claim result == next_step(@tables, old @pending, next)
+  claim @pending == after(@tables.bnf, old @pending, result)
+  claim is_progress(@tables, old @pending, next, result)
 
-  claim if next is some(kind)
-      and kind < @tables.bnf.kind_count
-      and starts(@tables.guides, old @pending, kind) {
-    if result is :token(matched) { matched == kind } else { starts(@tables.guides, @pending, kind) }
-  }
-
+  proof next_step_is_progress(@tables, @pending, next)
   symbol = @pending.pop() else panic("a step is only taken while something is pending")
   step: Step = match symbol {
     :token(kind) => :token(kind)
     :rule(rule) => {
       alternative = @tables.choose(rule, next)
-      symbols = @tables.bnf.rules[rule][alternative]
-      proof alternative_is_sound(@tables.bnf, @tables.guides, rule, alternative)
-      proof if next is some(kind) { starts_joined(@tables.guides, @pending, symbols, kind) }
-      @pending.extend(symbols)
+      @pending.extend(@tables.bnf.rules[rule][alternative])
       :expand(rule, alternative)
     }
   }
@@ -156,18 +161,52 @@ fn Parser.take_step(edit self, next: Size?) -> Step {
 // The number of tokens that the guides say are still needed.
 spec fn Parser.shortfall(self) -> Int { least_length(@tables.guides, @pending) }
 
-spec fn Parser.would_take(self, step: Step, next: Size?) -> Bool {
-  match step {
-    :token(kind) => @pending.last() == :token(kind)
-    :expand(rule, alternative) => {
-      guide = @tables.guides.get(rule) else return false
+spec fn can_step(tables: Tables, stack: [Symbol], next: Size?) -> Bool {
+  stack.size > 0
+    and has_symbols(tables.bnf, stack)
+    and if next is some(kind) {
+      kind < tables.bnf.kind_count and starts(tables.guides, stack, kind)
+    }
+}
+
+spec fn next_step(tables: Tables, stack: [Symbol], next: Size?) -> Step {
+  match stack.last() else :token(0) {
+    :token(kind) => :token(kind)
+    :rule(rule) => {
       predicted = if next is some(kind) {
-        soundness.prediction(@tables.guides, rule, kind)
+        soundness.prediction(tables.guides, rule, kind)
       } else {
         none
       }
 
-      allows(@tables.bnf, @pending, step) and alternative == (predicted else guide.shortest)
+      :expand(rule, predicted else tables.guides.get(rule)?.shortest else 0)
     }
   }
+}
+
+// Whether a step leads toward the next token, or with none, toward the shortest ending.
+spec fn is_progress(tables: Tables, stack: [Symbol], next: Size?, step: Step) -> Bool {
+  rest = after(tables.bnf, stack, step)
+  is_on_course = if next is some(kind) {
+    if step is :token(matched) { matched == kind } else { starts(tables.guides, rest, kind) }
+  } else {
+    matched_by(step).size + least_length(tables.guides, rest) == least_length(tables.guides, stack)
+  }
+
+  allows(tables.bnf, stack, step)
+    and has_symbols(tables.bnf, rest)
+    and is_on_course
+    and steps_left(tables, rest, still_wanted(next, step)) < steps_left(tables, stack, next)
+}
+
+spec fn still_wanted(next: Size?, step: Step) -> Size? {
+  if step is :token(_) { none } else { next }
+}
+
+// The most steps that it takes to match the next token, if there is one, and then to end the text.
+spec fn steps_left(tables: Tables, stack: [Symbol], next: Size?) -> Int {
+  claim result >= 0
+
+  growth = if next is some(kind) { growth_by(tables.guides, stack, kind) } else { 0 }
+  tree_size(tables.guides, stack) + growth
 }

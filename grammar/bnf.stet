@@ -7,7 +7,29 @@ pub type Symbol = token(Size) | rule(Size)
 // sequence of symbols in this package, so that they can be pushed on a stack as they are.
 pub type Alternative = List<Symbol>
 
-pub data Bnf { kind_count: Size, rules: List<List<Alternative>> }
+pub type Bnf { pub readonly kind_count: Size, pub readonly rules: List<List<Alternative>> }
+  claim @rules.size > 0 and every alternatives in @rules {
+    every symbols in alternatives { are_below(symbols, @kind_count, @rules.size) }
+  }
+
+// Returns none if there's no rule, or a symbol stands for nothing.
+pub fn Bnf.checked(kind_count: Size, take rules: List<List<Alternative>>) -> Bnf? {
+  if rules.is_empty() { return none }
+  for alternatives in rules {
+    for symbols in alternatives {
+      if not symbols.all(symbol => is_below(symbol, kind_count, rules.size)) { return none }
+    }
+  }
+
+  Bnf { kind_count, rules }
+}
+
+fn is_below(symbol: Symbol, kind_count: Size, rule_count: Size) -> Bool {
+  match symbol {
+    :token(kind) => kind < kind_count
+    :rule(rule) => rule < rule_count
+  }
+}
 
 // One step of a leftmost derivation. It either matches the next token, or replaces the next rule
 // with one of its alternatives. A text's steps list its parse tree from the top down.
@@ -38,4 +60,13 @@ pub type Flaw =
 
 pub spec fn has_alternative(grammar: Bnf, rule: Int, alternative: Int) -> Bool {
   0 <= rule < grammar.rules.size and 0 <= alternative < grammar.rules[rule].size
+}
+
+// Whether each of these symbols is one of the grammar's kinds or rules.
+pub spec fn has_symbols(grammar: Bnf, symbols: [Symbol]) -> Bool {
+  are_below(symbols, grammar.kind_count, grammar.rules.size)
+}
+
+spec fn are_below(symbols: [Symbol], kind_count: Size, rule_count: Size) -> Bool {
+  every symbol in symbols { is_below(symbol, kind_count, rule_count) }
 }

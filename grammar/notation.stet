@@ -164,5 +164,6 @@ fn without_unused_rules(reader: Reader) -> Definition {
     }
   }
 
-  Definition { bnf: Bnf { kind_count: reader.kinds.size, rules }, kinds: reader.kinds, origins }
+  used = Bnf.checked(reader.kinds.size, rules) else panic("a used rule only mentions used rules")
+  Definition { bnf: used, kinds: reader.kinds, origins }
 }

@@ -4,16 +4,36 @@ import ./bnf { Bnf, Symbol }
 import ./lookahead { Guide }
 
 pub fn check_guides(grammar: Bnf, guides: [Guide]) -> Bool {
-  claim if result { are_sound(grammar, guides) }
+  claim if result { cover(grammar, guides) and are_sound(grammar, guides) }
 
+  if not check_cover(grammar, guides) { return false }
   for rule, alternatives in grammar.rules {
     for alternative, symbols in alternatives {
       if not check_length(guides, rule, alternative, symbols) { return false }
+      if not check_size(guides, rule, alternative, symbols) { return false }
       for kind in 0..grammar.kind_count {
         invariant every done in 0..kind { fits_kind(guides, rule, alternative, symbols, done) }
 
         if not check_kind(guides, rule, alternative, symbols, kind) { return false }
       }
+    }
+  }
+
+  true
+}
+
+fn check_cover(grammar: Bnf, guides: [Guide]) -> Bool {
+  claim if result { cover(grammar, guides) }
+
+  if guides.size != grammar.rules.size { return false }
+  for rule, guide in guides {
+    count = grammar.rules[rule].size
+    if guide.predicted.size != grammar.kind_count or guide.followers.size != grammar.kind_count {
+      return false
+    }
+
+    if guide.shortest >= count or guide.predicted.any(picked => (picked else 0) >= count) {
+      return false
     }
   }
 
@@ -31,6 +51,32 @@ fn check_length(guides: [Guide], rule: Size, alternative: Size, symbols: [Symbol
   guide = guides[rule]
   if alternative == guide.shortest { return length == guide.length }
   length >= guide.length and length > 0 and not guide.is_always_empty
+}
+
+fn check_size(guides: [Guide], rule: Size, alternative: Size, symbols: [Symbol]) -> Bool {
+  claim if result { fits_size(guides, rule, alternative, symbols) }
+
+  var size: i128 = 1, growth: Size = 0
+  for at, symbol in symbols {
+    invariant size == 1 + tree_size(guides, symbols[..at])
+    invariant growth == most_growth(guides, symbols[..at])
+
+    match symbol {
+      :token(_) => {
+        size += 1
+        growth = 0
+      }
+      :rule(number) => {
+        inner = guides[number]
+        size += inner.size
+        growth = if inner.length == 0 { max(inner.growth, growth) } else { inner.growth }
+      }
+    }
+  }
+
+  guide = guides[rule]
+  size + growth <= guide.size + guide.growth
+    and (alternative != guide.shortest or size == guide.size)
 }
 
 fn check_kind(
@@ -68,6 +114,17 @@ fn check_kind(
     and not (is_next and guide.length == 0 and guide.followers[kind])
 }
 
+// There's a guide for each rule, with an entry for each kind, and it only picks real alternatives.
+pub spec fn cover(grammar: Bnf, guides: [Guide]) -> Bool {
+  guides.size == grammar.rules.size and every rule, guide in guides {
+    count = grammar.rules[rule].size
+    guide.predicted.size == grammar.kind_count
+      and guide.followers.size == grammar.kind_count
+      and guide.shortest < count
+      and every picked in guide.predicted { (picked else 0) < count }
+  }
+}
+
 pub spec fn are_sound(grammar: Bnf, guides: [Guide]) -> Bool {
   opaque
   every rule in 0..grammar.rules.size { is_sound_rule(grammar, guides, rule) }
@@ -83,6 +140,7 @@ spec fn is_sound(grammar: Bnf, guides: [Guide], rule: Int, alternative: Int) -> 
   if not bnf.has_alternative(grammar, rule, alternative) { return false }
   symbols = grammar.rules[rule][alternative]
   fits_length(guides, rule, alternative, symbols)
+    and fits_size(guides, rule, alternative, symbols)
     and every kind in 0..grammar.kind_count { fits_kind(guides, rule, alternative, symbols, kind) }
 }
 
@@ -92,6 +150,15 @@ pub spec fn fits_length(guides: [Guide], rule: Int, alternative: Int, symbols: [
   length = least_length(guides, symbols)
   if alternative == guide.shortest { return length == guide.length }
   length >= guide.length and length > 0 and not guide.is_always_empty
+}
+
+// The shortest alternative has the rule's size, and no first token takes any past the rule's
+// growth.
+pub spec fn fits_size(guides: [Guide], rule: Int, alternative: Int, symbols: [Symbol]) -> Bool {
+  guide = guides.get(rule) else return false
+  size = 1 + tree_size(guides, symbols)
+  size + most_growth(guides, symbols) <= guide.size + guide.growth
+    and if alternative == guide.shortest { size == guide.size }
 }
 
 // The alternative is predicted exactly if the kind starts it, and then that kind can't also come
@@ -122,6 +189,39 @@ pub spec fn symbol_length(guides: [Guide], symbol: Symbol) -> Int {
   claim result >= 0
 
   if symbol is :rule(rule) { guides.get(rule)?.length else 0 } else { 1 }
+}
+
+// The number of steps in the shortest ending.
+pub spec fn tree_size(guides: [Guide], symbols: [Symbol]) -> Int {
+  claim result >= 0
+
+  symbols.sum(symbol => symbol_size(guides, symbol))
+}
+
+spec fn symbol_size(guides: [Guide], symbol: Symbol) -> Int {
+  claim result >= 0
+
+  if symbol is :rule(rule) { guides.get(rule)?.size else 0 } else { 1 }
+}
+
+// The most steps that any first token adds to that.
+spec fn most_growth(guides: [Guide], symbols: [Symbol]) -> Int {
+  claim result >= 0
+
+  some(:rule(rule)) = symbols.last() else return 0
+  growth = guides.get(rule)?.growth else 0
+  if symbol_length(guides, :rule(rule)) > 0 { return growth }
+  max(growth, most_growth(guides, symbols[..symbols.size - 1]))
+}
+
+// The most steps that a first token of this kind adds.
+pub spec fn growth_by(guides: [Guide], symbols: [Symbol], kind: Int) -> Int {
+  claim 0 <= result <= most_growth(guides, symbols)
+
+  some(:rule(rule)) = symbols.last() else return 0
+  is_skipped = symbol_length(guides, :rule(rule)) == 0 and prediction(guides, rule, kind) is none
+  if not is_skipped { return guides.get(rule)?.growth else 0 }
+  growth_by(guides, symbols[..symbols.size - 1], kind)
 }
 
 pub spec fn prediction(guides: [Guide], rule: Int, kind: Int) -> Size? {
@@ -156,6 +256,7 @@ pub proof fn alternative_is_sound(grammar: Bnf, guides: [Guide], rule: Size, alt
 
   spec symbols = grammar.rules[rule][alternative]
   claim fits_length(guides, rule, alternative, symbols)
+  claim fits_size(guides, rule, alternative, symbols)
   claim every kind in 0..grammar.kind_count { fits_kind(guides, rule, alternative, symbols, kind) }
 }
 
@@ -165,6 +266,14 @@ pub proof fn starts_joined(guides: [Guide], below: [Symbol], top: [Symbol], kind
       or (least_length(guides, top) == 0 and starts(guides, below, kind)))
 
   if top.size > 0 { starts_joined(guides, below, top[..top.size - 1], kind) }
+}
+
+pub proof fn growth_joined(guides: [Guide], below: [Symbol], top: [Symbol], kind: Size) {
+  spec is_skipped = least_length(guides, top) == 0 and not starts(guides, top, kind)
+  claim growth_by(guides, below + top, kind)
+    == if is_skipped { growth_by(guides, below, kind) } else { growth_by(guides, top, kind) }
+
+  if top.size > 0 { growth_joined(guides, below, top[..top.size - 1], kind) }
 }
 
 pub proof fn followers_joined(

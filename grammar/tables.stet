@@ -1,10 +1,10 @@
 // A grammar together with what a parser looks up about it.
 import ./bnf { Bnf, Defect, Symbol }
 import ./lookahead { Guide, guides_for }
-import ./soundness { are_sound, check_guides, least_length, starts }
+import ./soundness { are_sound, check_guides, cover, least_length, starts }
 
 pub type Tables { pub readonly bnf: Bnf, pub readonly guides: List<Guide> }
-  claim are_sound(@bnf, @guides)
+  claim cover(@bnf, @guides) and are_sound(@bnf, @guides)
 
 pub fn Tables.new(take grammar: Bnf, max_nodes: Size) -> Tables fails Defect {
   guides = guides_for(grammar, max_nodes)

@@ -7,6 +7,24 @@ spec fn Parser.rest_of(self, other: Derivation) -> [Step] {
   if @history.is_prefix_of(other.steps) { other.steps[@history.size..] } else { [] }
 }
 
+spec fn Parser.would_take(self, step: Step, kind: Size) -> Bool {
+  step == next_step(@tables, @pending, kind) and allows(@tables.bnf, @pending, step)
+}
+
+proof fn next_step_is_progress(tables: Tables, stack: [Symbol], next: Size?) {
+  require can_step(tables, stack, next)
+  claim is_progress(tables, stack, next, next_step(tables, stack, next))
+
+  if next_step(tables, stack, next) is :expand(rule, alternative) {
+    alternative_is_sound(tables.bnf, tables.guides, rule, alternative)
+    if next is some(kind) {
+      symbols = tables.bnf.rules[rule][alternative]
+      starts_joined(tables.guides, stack[..stack.size - 1], symbols, kind)
+      soundness.growth_joined(tables.guides, stack[..stack.size - 1], symbols, kind)
+    }
+  }
+}
+
 proof fn goes_on_from_pending(parser: Parser, other: Derivation, more: [Size]) {
   require is_forced(parser.tables.bnf, parser.history, parser.input() + more)
   require completes(parser.tables.bnf, other.steps, parser.input() + more)
