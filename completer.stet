@@ -4,7 +4,7 @@ pub module
 
 import ./grammar
 import ./grammar/bnf { Step }
-import ./grammar/derivations { Derivation, completes, text_of }
+import ./grammar/derivations { Derivation, can_complete, completes, is_valid, text_of }
 import ./grammar/errors
 import ./parser { Parser }
 import ./snapshot
@@ -65,11 +65,9 @@ pub fn Completer.new(grammar: Grammar) -> Completer {
 // Adds the next token. If no valid text could have it next, this fails and changes nothing.
 pub fn Completer.push(edit self, kind: Str, text: Str) fails Refusal {
   claim if fails { identical(self, old self) }
-  claim if @grammar.kind_number(kind) is some(number) and not @is_finished {
-    longer = (old self).input() + [number]
-    if succeeds { @input() == longer } else { not @can_complete(longer) }
-  } else {
-    fails
+  claim succeeds == (old self).can_take(kind)
+  claim if succeeds {
+    @grammar.kind_number(kind) is some(number) and @input() == (old self).input() + [number]
   }
 
   number = @grammar.kind_number(kind) else fail :unknown_kind(kind)
@@ -82,7 +80,7 @@ pub fn Completer.push(edit self, kind: Str, text: Str) fails Refusal {
 // input isn't valid as it stands, this fails and changes nothing.
 pub fn Completer.finish(edit self) fails Refusal {
   claim @input() == (old self).input()
-  claim succeeds == (old self).is_complete()
+  claim succeeds == is_valid(@grammar.tables.bnf, @input())
   claim if succeeds { @is_finished } else { identical(self, old self) }
 
   if not @is_complete() { fail :incomplete(@expected()) }
@@ -102,6 +100,8 @@ fn Completer.record(edit self, steps: [Step], text: Str = "") {
 
 // Returns the kinds of token that `push` would accept now.
 pub fn Completer.expected(self) -> List<Text> {
+  claim result == @grammar.kinds().map(kind => kind.name).filter(name => @can_take(name))
+
   var names = List<Text>()
   for number, kind in @grammar.kinds() {
     if not @is_finished and @parser.accepts(number) { names.push(kind.name) }
@@ -111,7 +111,11 @@ pub fn Completer.expected(self) -> List<Text> {
 }
 
 // Whether the input is valid as it stands. More tokens may still be accepted.
-pub fn Completer.is_complete(self) -> Bool { @parser.is_complete() }
+pub fn Completer.is_complete(self) -> Bool {
+  claim result == is_valid(@grammar.tables.bnf, @input())
+
+  @parser.is_complete()
+}
 
 // Returns the fewest tokens that make the input valid, each with its kind's placeholder as its
 // text.
@@ -159,9 +163,10 @@ spec fn Completer.is_completed_by(self, parse: Derivation) -> Bool {
   completes(@grammar.tables.bnf, parse.steps, @input())
 }
 
-// Whether any valid text starts with these kinds.
-spec fn Completer.can_complete(self, start: [Size]) -> Bool {
-  any parse: Derivation { completes(@grammar.tables.bnf, parse.steps, start) }
+// Whether more input may come, and some valid text has this kind of token next.
+spec fn Completer.can_take(self, kind: Str) -> Bool {
+  number = @grammar.kind_number(kind) else return false
+  not @is_finished and can_complete(@grammar.tables.bnf, @input() + [number])
 }
 
 spec fn Completer.are_placeholders(self, tokens: [Token], numbers: [Size]) -> Bool {

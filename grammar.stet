@@ -1,13 +1,15 @@
 // A grammar that's ready to use: its tables, and the names that their numbers stand for.
 import ./grammar/bnf { Defect }
 import ./grammar/errors { GrammarError, error_at }
-import ./grammar/notation { Definition, Kind, Origin }
+import ./grammar/kinds { Kind, Kinds }
+import ./grammar/notation { Definition, Origin }
 import ./grammar/tables { Tables }
 
 // A copy shares everything with the original, so one grammar can serve many completers.
 pub type Grammar { internal readonly tables: Frozen<Tables>, names: Frozen<Names> }
+  claim @names.kinds.all.size == @tables.bnf.kind_count
 
-type Names { kinds: List<Kind>, kind_numbers: Map<Text, Size>, origins: List<Origin> }
+type Names { kinds: Kinds, origins: List<Origin> }
 
 // `rules` is in the notation that README.md describes, and a whole text matches the first of them.
 // Each placeholder is a kind of token, with the text to use when such a token has to be invented.
@@ -23,10 +25,7 @@ pub fn Grammar.new(
     fail explain(defect, definition, rules)
   }
 
-  var kind_numbers = Map<Text, Size>()
-  for number, kind in definition.kinds { kind_numbers[kind.name] = number }
-
-  names = Names { kinds: definition.kinds, kind_numbers, origins: definition.origins }
+  names = Names { kinds: definition.kinds, origins: definition.origins }
   Grammar { tables: Frozen.of(tables), names: Frozen.of(names) }
 }
 
@@ -38,12 +37,12 @@ fn explain(defect: Defect, definition: Definition, rules: Str) -> GrammarError {
     :too_large(limit) => :too_large(origin.name, limit)
     :left_recursive => :left_recursive(origin.name)
     :ambiguous_empty => :ambiguous_empty(origin.name)
-    :conflict(kind) => :conflict(origin.name, definition.kinds[kind].name)
+    :conflict(kind) => :conflict(origin.name, definition.kinds.all[kind].name)
   })
 }
 
-internal fn Grammar.kinds(self) -> [Kind] { @names.kinds }
+internal fn Grammar.kinds(self) -> [Kind] { @names.kinds.all }
 
-internal fn Grammar.kind_number(self, name: Str) -> Size? { @names.kind_numbers.get(name) }
+internal fn Grammar.kind_number(self, name: Str) -> Size? { @names.kinds.number_of(name) }
 
 internal fn Grammar.origin(self, rule: Size) -> read Origin { @names.origins[rule] }

@@ -4,8 +4,8 @@ part proofs/parser
 
 import ./grammar/bnf { Step, Symbol, has_symbols, start_rule }
 import ./grammar/derivations {
-  Derivation, after, allows, carries_on, completes, is_forced, is_parse, leads, matched_by,
-  one_more, text_of,
+  Derivation, after, allows, can_complete, carries_on, completes, is_forced, is_parse, is_valid,
+  leads, matched_by, one_more, text_of,
 }
 import ./grammar/soundness {
   alternative_is_sound, follows, growth_by, least_length, lists_follower, starts, starts_joined,
@@ -42,9 +42,21 @@ pub fn Parser.new(take tables: Frozen<Tables>) -> Parser {
   Parser { tables, pending: [:rule(start_rule)] }
 }
 
-pub fn Parser.accepts(self, kind: Size) -> Bool { @tables.can_start(@pending, kind) }
+pub fn Parser.accepts(self, kind: Size) -> Bool {
+  proved require kind < @tables.bnf.kind_count
 
-pub fn Parser.is_complete(self) -> Bool { @tables.can_skip(@pending) }
+  claim if @made_no_guess() { result == can_complete(@tables.bnf, @input() + [kind]) }
+
+  proof if @made_no_guess() { starts_if_possible(self, kind) }
+  @tables.can_start(@pending, kind)
+}
+
+pub fn Parser.is_complete(self) -> Bool {
+  claim if @made_no_guess() { result == is_valid(@tables.bnf, @input()) }
+
+  proof if @made_no_guess() { lacks_nothing_if_valid(self) }
+  @tables.can_skip(@pending)
+}
 
 // Returns the steps up to and including this token, or none if it can't come next.
 pub fn Parser.advance(edit self, kind: Size) -> List<Step>? {
@@ -58,9 +70,9 @@ pub fn Parser.advance(edit self, kind: Size) -> List<Step>? {
     identical(self, old self)
   }
 
-  // A token is only refused if no valid text has it next.
-  claim if result is none and @made_no_guess() {
-    every other: Derivation { not completes(@tables.bnf, other.steps, @input() + [kind]) }
+  // A token is refused exactly if no valid text has it next.
+  claim if (old self).made_no_guess() {
+    (result is not none) == can_complete(@tables.bnf, (old self).input() + [kind])
   }
 
   proof if @made_no_guess() { before_token(self, kind) }

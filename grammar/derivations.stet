@@ -15,6 +15,20 @@ pub spec fn completes(grammar: Bnf, steps: [Step], input: [Size]) -> Bool {
   is_parse(grammar, steps) and input.is_prefix_of(text_of(steps))
 }
 
+// Whether these kinds of token are a whole text.
+pub spec fn is_valid(grammar: Bnf, text: [Size]) -> Bool {
+  opaque
+  any parse: Derivation {
+    is_parse(grammar, parse.steps) and text_of(parse.steps) == text
+  }
+}
+
+// Whether any valid text starts with these kinds.
+pub spec fn can_complete(grammar: Bnf, start: [Size]) -> Bool {
+  opaque
+  any parse: Derivation { completes(grammar, parse.steps, start) }
+}
+
 // Whether every parse of every text that starts with this input begins with these steps.
 pub spec fn is_forced(grammar: Bnf, steps: [Step], input: [Size]) -> Bool {
   opaque

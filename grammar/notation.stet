@@ -2,20 +2,18 @@
 // choices and each repetition becomes a helper rule, which has no node in a tree.
 import ./bnf { Alternative, Bnf, Symbol, start_rule }
 import ./errors { GrammarError, error_at }
+import ./kinds { Kinds }
 import ./words { Repetition, Word }
-
-pub data Kind { name: Text, placeholder: Text }
 
 // Where a rule was written. A helper has the name of the rule that it's part of.
 pub data Origin { name: Text, offset: Size, is_helper: Bool }
 
 // `kinds` and `origins` are indexed by the numbers that `bnf` uses.
-pub data Definition { bnf: Bnf, kinds: List<Kind>, origins: List<Origin> }
+pub data Definition { bnf: Bnf, kinds: Kinds, origins: List<Origin> }
 
 type Reader {
   text: Str,
-  kinds: List<Kind> = [],
-  kind_numbers: Map<Text, Size> = Map(),
+  kinds: Kinds,
   bare_names: Map<Text, Symbol> = Map(),
   rules: List<List<Alternative>> = [],
   origins: List<Origin> = [],
@@ -28,13 +26,15 @@ type Item { offset: Size, symbols: List<Symbol> }
 
 // The result has only the rules that the first one uses, so that the rest can't cause a conflict.
 pub fn read(text: Str, placeholders: [(Str, Str)]) -> Definition {
-  var reader = Reader { text }
+  claim if succeeds { result.kinds.all.size == result.bnf.kind_count }
+
+  var reader = Reader { text, kinds: Kinds.new() }
   for (name, placeholder) in placeholders {
     if reader.bare_names.has(name) {
       fail GrammarError { problem: :defined_twice(name), position: none }
     }
 
-    kind = reader.kind_number(name, placeholder)
+    kind = reader.kinds.add(name, placeholder)
     reader.bare_names[name] = :token(kind)
   }
 
@@ -49,15 +49,6 @@ pub fn read(text: Str, placeholders: [(Str, Str)]) -> Definition {
   for rule, body in bodies { reader.read_body(rule, body) }
 
   without_unused_rules(reader)
-}
-
-// Returns the number of a kind of token. It's added, with this placeholder, if it's new.
-fn Reader.kind_number(edit self, name: Str, placeholder: Str) -> Size {
-  if @kind_numbers.get(name) is some(known) { return known }
-  kind = @kinds.size
-  @kinds.push(Kind { name, placeholder })
-  @kind_numbers[name] = kind
-  kind
 }
 
 fn Reader.declare_rules(edit self, all_words: [Word]) {
@@ -81,8 +72,7 @@ fn Reader.read_body(edit self, rule: Size, body: [Word]) {
         symbol = @bare_names.get(name) else fail error_at(@text, offset, :undefined(name))
         group.items.push(Item { offset, symbols: [symbol] })
       }
-      :quoted(name) =>
-        group.items.push(Item { offset, symbols: [:token(@kind_number(name, name))] })
+      :quoted(name) => group.items.push(Item { offset, symbols: [:token(@kinds.add(name, name))] })
       :repetition(repetition) => {
         item = group.items.pop() else fail @syntax_error(offset, "there's nothing here to repeat")
         group.items.push(@repeated(rule, item, repetition))
@@ -145,6 +135,8 @@ fn Reader.syntax_error(self, offset: Size, message: Str) -> GrammarError {
 }
 
 fn without_unused_rules(reader: Reader) -> Definition {
+  claim result.kinds.all.size == result.bnf.kind_count
+
   // allow(slow-guard): there's only one start to check
   is_used = bnf.mentions(reader.rules).reached([start_rule])
   var rules = List<List<Alternative>>(), origins = List<Origin>(), new_numbers = List<Size>()
@@ -164,6 +156,7 @@ fn without_unused_rules(reader: Reader) -> Definition {
     }
   }
 
-  used = Bnf.checked(reader.kinds.size, rules) else panic("a used rule only mentions used rules")
+  used =
+    Bnf.checked(reader.kinds.all.size, rules) else panic("a used rule only mentions used rules")
   Definition { bnf: used, kinds: reader.kinds, origins }
 }

@@ -17,7 +17,7 @@ fn spelled(definition: Definition, symbols: [Symbol]) -> Text {
 
 fn name_of(definition: Definition, symbol: Symbol) -> Text {
   match symbol {
-    :token(kind) => "<{definition.kinds[kind].name}>"
+    :token(kind) => "<{definition.kinds.all[kind].name}>"
     :rule(rule) => {
       origin = definition.origins[rule]
       if origin.is_helper { "{origin.name}{rule}" } else { origin.name }
@@ -41,7 +41,8 @@ test "unused rules are dropped, but their names are still checked" {
 
 test "a quoted kind is its own placeholder, unless it's given one" {
   definition = read(`a = "," ";" "word" word`, [(",", ", "), ("word", "x")])
-  expect definition.kinds.map(kind => "{kind.name}={kind.placeholder}") == [",=, ", "word=x", ";=;"]
+  expect definition.kinds.all.map(kind => "{kind.name}={kind.placeholder}")
+    == [",=, ", "word=x", ";=;"]
 }
 
 test "a kind can't have two placeholders" {

@@ -49,6 +49,73 @@ proof fn no_ending_is_shorter(parser: Parser) {
   }
 }
 
+proof fn lacks_nothing_if_valid(parser: Parser) {
+  require parser.made_no_guess()
+  claim is_valid(parser.tables.bnf, parser.input()) == (parser.shortfall() == 0)
+
+  no_ending_is_shorter(parser)
+  planned_parse_is_valid(parser, none)
+}
+
+proof fn starts_if_possible(parser: Parser, kind: Size) {
+  require parser.made_no_guess(), kind < parser.tables.bnf.kind_count
+  claim can_complete(parser.tables.bnf, parser.input() + [kind])
+    == starts(parser.tables.guides, parser.pending, kind)
+
+  before_token(parser, kind)
+  if starts(parser.tables.guides, parser.pending, kind) {
+    planned_parse_is_valid(parser, kind)
+    prove completes(parser.tables.bnf, parser.planned_parse(kind).steps, parser.input() + [kind])
+  }
+}
+
+// The parse that the parser would make if it got the next token, if there is one, and then ended.
+spec fn Parser.planned_parse(self, next: Size?) -> Derivation {
+  Derivation { steps: @history + plan(@tables, @pending, next) }
+}
+
+spec fn plan(tables: Tables, stack: [Symbol], next: Size?) -> [Step] {
+  decreases steps_left(tables, stack, next)
+
+  step = next_step(tables, stack, next)
+  if not is_progress(tables, stack, next, step) { return [] }
+  [step] + plan(tables, after(tables.bnf, stack, step), still_wanted(next, step))
+}
+
+proof fn planned_parse_is_valid(parser: Parser, next: Size?) {
+  require next is none or can_step(parser.tables, parser.pending, next)
+
+  spec steps = parser.planned_parse(next).steps
+  claim is_parse(parser.tables.bnf, steps)
+  claim if next is some(kind) { (parser.input() + [kind]).is_prefix_of(text_of(steps)) }
+  claim if next is none and parser.shortfall() == 0 { text_of(steps) == parser.input() }
+
+  plan_works(parser.tables, parser.pending, next)
+  rest = plan(parser.tables, parser.pending, next)
+  carries_on(parser.tables.bnf, [:rule(start_rule)], parser.history, parser.pending, rest, [])
+}
+
+proof fn plan_works(tables: Tables, stack: [Symbol], next: Size?) {
+  require can_step(tables, stack, next) or (stack.size == 0 and next is none)
+
+  spec steps = plan(tables, stack, next)
+  claim leads(tables.bnf, stack, steps, [])
+  claim if next is some(kind) {
+    text_of(steps).first() == kind
+  } else {
+    text_of(steps).size == least_length(tables.guides, stack)
+  }
+
+  decreases steps_left(tables, stack, next)
+
+  if stack.size > 0 {
+    step = next_step(tables, stack, next)
+    next_step_is_progress(tables, stack, next)
+    plan_works(tables, after(tables.bnf, stack, step), still_wanted(next, step))
+    text_of_first(steps)
+  }
+}
+
 // What was forced stays forced with one more token, and a valid text can only have a token next if
 // it starts what's pending.
 proof fn before_token(parser: Parser, kind: Size) {
