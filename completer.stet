@@ -4,11 +4,12 @@ pub module
 
 import ./grammar
 import ./grammar/bnf { Step }
-import ./grammar/derivations { Derivation, can_complete, completes, is_valid, text_of }
+import ./grammar/derivations { Derivation, can_complete, completes, is_valid, leads, text_of }
 import ./grammar/errors
 import ./parser { Parser }
 import ./snapshot
-import ./tree/builder { Builder, Entry }
+import ./tree/builder { Builder }
+import ./tree/entries { Entry }
 import ./tree/shared_list { SharedList }
 
 pub type Grammar = grammar.Grammar
@@ -46,20 +47,16 @@ pub type Completer {
   pub readonly is_finished: Bool = false,
 }
   claim identical(@parser.tables, @grammar.tables) and @parser.made_no_guess()
+  claim @builder.is_ready(@grammar) and @builder.entries == @finals.items
+  claim @builder.pending == if @is_finished { [] } else { @parser.pending[..] }
   claim every method { @continues(old self) }
 
 pub fn Completer.new(grammar: Grammar) -> Completer {
   claim result.input() == [] and not result.is_finished
 
-  var completer = Completer {
-    grammar,
-    parser: Parser.new(grammar.tables),
-    builder: Builder.new(),
-    finals: SharedList.new(),
-  }
-
-  completer.record(completer.parser.skip_empty_rules())
-  completer
+  var reader = Parser.new(grammar.tables), tree = Builder.new(), finals = SharedList<Entry>.new()
+  finals.append(tree.follow(grammar, reader.skip_empty_rules()))
+  Completer { grammar, parser: reader, builder: tree, finals }
 }
 
 // Adds the next token. If no valid text could have it next, this fails and changes nothing.
@@ -73,7 +70,9 @@ pub fn Completer.push(edit self, kind: Str, text: Str) fails Refusal {
   number = @grammar.kind_number(kind) else fail :unknown_kind(kind)
   if @is_finished { fail :unexpected(kind, []) }
   steps = @parser.advance(number) else fail :unexpected(kind, @expected())
-  @record(steps + @parser.skip_empty_rules(), text)
+  all_steps = steps + @parser.skip_empty_rules()
+  proof parser.leads_between(old @parser, all_steps, @parser)
+  @finals.append(@builder.follow(@grammar, all_steps, text))
 }
 
 // Says that the input is over, which makes every node final, and refuses any later token. If the
@@ -84,18 +83,15 @@ pub fn Completer.finish(edit self) fails Refusal {
   claim if succeeds { @is_finished } else { identical(self, old self) }
 
   if not @is_complete() { fail :incomplete(@expected()) }
-  @record(@ending())
+  @finals.append(@builder.follow(@grammar, @ending()))
   @is_finished = true
 }
 
 // Returns the steps that the tree still lacks.
 fn Completer.ending(self) -> List<Step> {
-  if @is_finished { [] } else { @parser.shortest_ending() }
-}
+  claim leads(@grammar.tables.bnf, @builder.pending, result, [])
 
-// Keeps the nodes that these steps end. The text is for the token among them, if there is one.
-fn Completer.record(edit self, steps: [Step], text: Str = "") {
-  for entry in take @builder.follow(@grammar, steps, _ => text) { @finals.push(entry) }
+  if @is_finished { [] } else { @parser.shortest_ending() }
 }
 
 // Returns the kinds of token that `push` would accept now.
@@ -149,7 +145,7 @@ pub fn Completer.completion(self) -> List<Token> {
 // that it takes depends on how much is unfinished, and not on how much is final.
 pub fn Completer.snapshot(self) -> Snapshot {
   var trial = copy @builder
-  others = trial.follow(@grammar, @ending(), kind => @grammar.kinds()[kind].placeholder)
+  others = trial.follow(@grammar, @ending())
   snapshot.assemble(@grammar, @finals, others)
 }
 
@@ -179,5 +175,5 @@ spec fn Completer.are_placeholders(self, tokens: [Token], numbers: [Size]) -> Bo
 
 // Whether this has all the final nodes that an earlier state had.
 internal spec fn Completer.continues(self, earlier: Completer) -> Bool {
-  identical(@grammar, earlier.grammar) and @finals.starts_with(earlier.finals)
+  identical(@grammar, earlier.grammar) and earlier.finals.items.is_prefix_of(@finals.items)
 }

@@ -1,5 +1,5 @@
 // A grammar that's ready to use: its tables, and the names that their numbers stand for.
-import ./grammar/bnf { Defect }
+import ./grammar/bnf { Defect, start_rule }
 import ./grammar/errors { GrammarError, error_at }
 import ./grammar/kinds { Kind, Kinds }
 import ./grammar/notation { Definition, Origin }
@@ -8,6 +8,7 @@ import ./grammar/tables { Tables }
 // A copy shares everything with the original, so one grammar can serve many completers.
 pub type Grammar { internal readonly tables: Frozen<Tables>, names: Frozen<Names> }
   claim @names.kinds.all.size == @tables.bnf.kind_count
+  claim @names.origins.size == @tables.bnf.rules.size
 
 type Names { kinds: Kinds, origins: List<Origin> }
 
@@ -46,3 +47,12 @@ internal fn Grammar.kinds(self) -> [Kind] { @names.kinds.all }
 internal fn Grammar.kind_number(self, name: Str) -> Size? { @names.kinds.number_of(name) }
 
 internal fn Grammar.origin(self, rule: Size) -> read Origin { @names.origins[rule] }
+
+// The root has a node, and so does each other rule that the grammar's author named.
+internal fn Grammar.has_node(self, rule: Size) -> Bool {
+  proved require rule < @tables.bnf.rules.size
+
+  claim never panics
+
+  rule == start_rule or not @origin(rule).is_helper
+}

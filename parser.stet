@@ -17,7 +17,7 @@ pub type Parser {
   pub readonly tables: Frozen<Tables>,
 
   // What the rest of the text has to match, with the next symbol last.
-  pending: List<Symbol>,
+  pub readonly pending: List<Symbol>,
 
   // Every step so far.
   pub readonly history: ProofOnly<List<Step>> = proof_only([]),
@@ -120,7 +120,7 @@ pub fn Parser.skip_empty_rules(edit self) -> List<Step> {
 pub fn Parser.shortest_ending(self) -> List<Step> {
   claim never panics
   claim terminates
-  claim is_parse(@tables.bnf, @history + result)
+  claim is_parse(@tables.bnf, @history + result) and leads(@tables.bnf, @pending, result, [])
   claim if @made_no_guess() {
     every other: Derivation {
       if completes(@tables.bnf, other.steps, @input()) {
@@ -140,6 +140,7 @@ pub fn Parser.shortest_ending(self) -> List<Step> {
     steps.push(trial.take_step(none))
   }
 
+  proof leads_between(self, steps, trial)
   steps
 }
 

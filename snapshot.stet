@@ -1,6 +1,6 @@
 // The whole tree of an input and its completion, at one moment.
 import ./grammar { Grammar }
-import ./tree/builder { Entry }
+import ./tree/entries { Entry, is_parse_tree }
 import ./tree/shared_list { SharedList }
 
 // A final node is the same in every later snapshot. A growing one has some of the input, and more
@@ -9,12 +9,18 @@ pub type Label = final | growing | invented
 
 // The nodes are numbered from 0, each after its descendants. The final ones come first.
 pub type Snapshot { grammar: Grammar, finals: SharedList<Entry>, others: List<Entry> }
+  claim is_parse_tree(@grammar, @entries()) and @entries().size <= 1 << 56
+
+internal spec fn Snapshot.entries(self) -> [Entry] { @finals.items + @others }
 
 internal fn assemble(
   grammar: Grammar,
   finals: SharedList<Entry>,
   take others: List<Entry>,
 ) -> Snapshot {
+  proved require is_parse_tree(grammar, finals.items + others)
+  proved require finals.items.size + others.size <= 1 << 56
+
   Snapshot { grammar, finals, others }
 }
 

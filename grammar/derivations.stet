@@ -46,6 +46,8 @@ pub spec fn matched_by(step: Step) -> [Size] {
 
 // Whether the grammar lets these steps turn one stack of symbols into another.
 pub spec fn leads(grammar: Bnf, stack: [Symbol], steps: [Step], end: [Symbol]) -> Bool {
+  claim if result { end == after_all(grammar, stack, steps) }
+
   step = steps.first() else return stack == end
   allows(grammar, stack, step) and leads(grammar, after(grammar, stack, step), steps[1..], end)
 }
@@ -62,6 +64,11 @@ pub spec fn after(grammar: Bnf, stack: [Symbol], step: Step) -> [Symbol] {
   if not allows(grammar, stack, step) { return stack }
   rest = stack[..stack.size - 1]
   if step is :expand(rule, alternative) { rest + grammar.rules[rule][alternative] } else { rest }
+}
+
+pub spec fn after_all(grammar: Bnf, stack: [Symbol], steps: [Step]) -> [Symbol] {
+  step = steps.first() else return stack
+  after_all(grammar, after(grammar, stack, step), steps[1..])
 }
 
 // Steps that come after some others carry on from where those led.

@@ -9,7 +9,12 @@ import ./words { Repetition, Word }
 pub data Origin { name: Text, offset: Size, is_helper: Bool }
 
 // `kinds` and `origins` are indexed by the numbers that `bnf` uses.
-pub data Definition { bnf: Bnf, kinds: Kinds, origins: List<Origin> }
+pub type Definition {
+  pub readonly bnf: Bnf,
+  pub readonly kinds: Kinds,
+  pub readonly origins: List<Origin>,
+}
+  claim @kinds.all.size == @bnf.kind_count and @origins.size == @bnf.rules.size
 
 type Reader {
   text: Str,
@@ -26,8 +31,6 @@ type Item { offset: Size, symbols: List<Symbol> }
 
 // The result has only the rules that the first one uses, so that the rest can't cause a conflict.
 pub fn read(text: Str, placeholders: [(Str, Str)]) -> Definition {
-  claim if succeeds { result.kinds.all.size == result.bnf.kind_count }
-
   var reader = Reader { text, kinds: Kinds.new() }
   for (name, placeholder) in placeholders {
     if reader.bare_names.has(name) {
@@ -135,8 +138,6 @@ fn Reader.syntax_error(self, offset: Size, message: Str) -> GrammarError {
 }
 
 fn without_unused_rules(reader: Reader) -> Definition {
-  claim result.kinds.all.size == result.bnf.kind_count
-
   // allow(slow-guard): there's only one start to check
   is_used = bnf.mentions(reader.rules).reached([start_rule])
   var rules = List<List<Alternative>>(), origins = List<Origin>(), new_numbers = List<Size>()

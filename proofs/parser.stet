@@ -25,6 +25,20 @@ proof fn next_step_is_progress(tables: Tables, stack: [Symbol], next: Size?) {
   }
 }
 
+pub proof fn leads_between(earlier: Parser, steps: [Step], later: Parser) {
+  require identical(later.tables, earlier.tables), later.history == earlier.history + steps
+  claim leads(later.tables.bnf, earlier.pending, steps, later.pending)
+
+  carries_on(
+    later.tables.bnf,
+    [:rule(start_rule)],
+    earlier.history,
+    earlier.pending,
+    steps,
+    later.pending,
+  )
+}
+
 proof fn goes_on_from_pending(parser: Parser, other: Derivation, more: [Size]) {
   require is_forced(parser.tables.bnf, parser.history, parser.input() + more)
   require completes(parser.tables.bnf, other.steps, parser.input() + more)

@@ -1,51 +1,129 @@
 // Turns a parser's steps into a tree's nodes. A node is put out when it ends, after all of its
 // descendants, so nothing that has been put out ever has to change.
-import ../grammar { Grammar }
-import ../grammar/bnf { Step }
+part proofs/builder
 
-// A token has its kind and its text. A rule has its number, and the position of its first
-// descendant, which is its own position if it has none.
-pub type Entry = token(Size, Text) | rule(Size, Size)
+import ../grammar { Grammar }
+import ../grammar/bnf { Step, Symbol, has_alternative, start_rule }
+import ../grammar/derivations { after_all, leads }
+import ./entries {
+  Entry, alternative_matches, are_nodes, is_forest, is_node, is_parse_tree, matches, root_symbols,
+  start_of, still_matches, symbol_of,
+}
 
 // A rule that has begun. `remaining` counts the symbols in it that haven't.
-type OpenRule { rule: Size, first: Size, remaining: Int }
+type OpenRule { rule: Size, first: Size, remaining: Size }
 
-pub type Builder { open_rules: List<OpenRule> = [], entry_count: Size = 0 }
+pub type Builder {
+  open_rules: List<OpenRule> = [],
+  entry_count: Size = 0,
+
+  // All that has been put out, and the parser's stack after the steps so far.
+  pub readonly entries: ProofOnly<List<Entry>> = proof_only([]),
+  pub readonly pending: ProofOnly<List<Symbol>> = proof_only([:rule(start_rule)]),
+}
+  claim @entry_count == @entries.size
 
 pub fn Builder.new() -> Builder { Builder {} }
 
-// Returns the nodes that these steps bring to an end. `text_of` gives a token's text from its kind.
+// Whether the builder is between two steps, and has the start of a parse tree.
+pub spec fn Builder.is_ready(self, grammar: Grammar) -> Bool {
+  @fits(grammar, []) and @open_rules.last()?.remaining != 0
+}
+
+// Returns the nodes that these steps bring to an end. A token gets the typed text if there is one,
+// and otherwise its placeholder.
 pub fn Builder.follow(
   edit self,
   grammar: Grammar,
   steps: [Step],
-  text_of: fn(Size) -> Text,
+  typed: Str? = none,
 ) -> List<Entry> {
-  var entries = List<Entry>()
-  for step in steps {
-    if edit @open_rules.last() is some(parent) { parent.remaining -= 1 }
+  spec end = after_all(grammar.tables.bnf, old @pending, steps)
+
+  proved require @is_ready(grammar),
+    leads(grammar.tables.bnf, @pending, steps, after_all(grammar.tables.bnf, @pending, steps))
+
+  claim @is_ready(grammar) and @pending == end and @entries == old @entries + result
+  claim if end == [] { is_parse_tree(grammar, @entries) }
+
+  var ended = List<Entry>()
+  for at, step in steps {
+    invariant @is_ready(grammar) and leads(grammar.tables.bnf, @pending, steps[at..], end)
+    invariant @entries == old @entries + ended
+
+    @take_symbol(grammar)
     match step {
-      :token(kind) => entries.push(:token(kind, text_of(kind)))
-      :expand(rule, alternative) => @begin(grammar, rule, alternative, @entry_count + entries.size)
+      :token(kind) =>
+        @put_out(grammar, :token(kind, typed else grammar.kinds()[kind].placeholder), edit ended)
+      :expand(rule, alternative) => @begin(grammar, rule, alternative)
     }
 
-    while @open_rules.last() is some(open) and open.remaining == 0 {
-      entries.push(:rule(open.rule, open.first))
-      _ = @open_rules.pop()
-    }
+    @end_rules(grammar, edit ended)
   }
 
-  @entry_count += entries.size
-  entries
+  ended
+}
+
+fn Builder.take_symbol(edit self, grammar: Grammar) {
+  proved require @is_ready(grammar), @pending.size > 0
+
+  spec top = old @pending.size - 1
+  claim @fits(grammar, [(old @pending)[top]]) and @pending == (old @pending)[..top]
+  claim @entries == old @entries
+
+  if edit @open_rules.last() is some(parent) { parent.remaining -= 1 }
+  @pending = proof_only(@pending[..top])
 }
 
 // A helper's symbols join the rule that it's part of, which keeps a long repetition flat.
-fn Builder.begin(edit self, grammar: Grammar, rule: Size, alternative: Size, first: Size) {
-  symbol_count = grammar.tables.bnf.rules[rule][alternative].size
-  if grammar.origin(rule).is_helper {
-    edit parent = @open_rules.last() else panic("a helper is part of a rule")
-    parent.remaining += symbol_count
+fn Builder.begin(edit self, grammar: Grammar, rule: Size, alternative: Size) {
+  proved require @fits(grammar, [:rule(rule)]),
+    has_alternative(grammar.tables.bnf, rule, alternative)
+
+  claim @fits(grammar, []) and @entries == old @entries
+  claim @pending == old @pending + grammar.tables.bnf.rules[rule][alternative]
+
+  symbols = grammar.tables.bnf.rules[rule][alternative]
+  if grammar.has_node(rule) {
+    proof alternative_matches(grammar, rule, alternative)
+    @open_rules.push(OpenRule { rule, first: @entry_count, remaining: symbols.size })
   } else {
-    @open_rules.push(OpenRule { rule, first, remaining: symbol_count })
+    proof helper_fits(self, grammar, rule, alternative)
+    edit parent = @open_rules[@open_rules.size - 1]
+    parent.remaining = add_counts(parent.remaining, symbols.size)
   }
+
+  @pending = proof_only(@pending + symbols)
+}
+
+fn Builder.end_rules(edit self, grammar: Grammar, edit ended: List<Entry>) {
+  proved require @fits(grammar, [])
+
+  claim @is_ready(grammar) and @pending == old @pending
+  claim (old ended).is_prefix_of(ended) and @entries == old @entries + ended[old ended.size..]
+
+  while @open_rules.last() is some(open) and open.remaining == 0 {
+    invariant @fits(grammar, []) and @pending == old @pending
+    invariant (old ended).is_prefix_of(ended) and @entries == old @entries + ended[old ended.size..]
+
+    _ = @open_rules.pop()
+    @put_out(grammar, :rule(open.rule, open.first), edit ended)
+  }
+}
+
+fn Builder.put_out(edit self, grammar: Grammar, take entry: Entry, edit ended: List<Entry>) {
+  proved require @can_put_out(grammar, entry)
+
+  claim @fits(grammar, []) and @pending == old @pending and @open_rules == old @open_rules
+  claim @entries == old @entries + [old entry] and ended == old ended + [old entry]
+
+  proof entry_fits(self, grammar, entry)
+  @entries = proof_only(@entries + [entry])
+  @entry_count = add_counts(@entry_count, 1)
+  ended.push(entry)
+}
+
+// Each count is of things that are in memory, which runs out long before this can panic.
+pub fn add_counts(a: Size, b: Size) -> Size {
+  Size.of(a + b) else panic("no memory holds 2^56 nodes")
 }

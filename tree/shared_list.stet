@@ -5,14 +5,27 @@
 // list of chunks when it next fills one, so smaller isn't always faster.
 const chunk_size = 256
 
-pub type SharedList<T: Owned + Copy> { chunks: Frozen<List<Frozen<List<T>>>>, tail: List<T> }
+pub type SharedList<T: Owned + Copy> {
+  chunks: Frozen<List<Frozen<List<T>>>>,
+  tail: List<T>,
+  pub readonly items: ProofOnly<List<T>> = proof_only([]),
+}
   claim @tail.size <= chunk_size and every chunk in @chunks { chunk.size == chunk_size }
+  claim @items.size == @chunks.size * chunk_size + @tail.size and @items.size <= 1 << 56
+  claim every i in 0..@chunks.size * chunk_size {
+    identical(@items[i], @chunks[i / chunk_size][i % chunk_size])
+  }
+  claim identical(@items[@chunks.size * chunk_size..], @tail)
 
 pub fn SharedList.new() -> SharedList<T> { SharedList { chunks: Frozen.of([]), tail: [] } }
 
 pub fn SharedList.count(self) -> Size { @chunks.size * chunk_size + @tail.size }
 
 pub fn SharedList.at(self, index: Size) -> read T {
+  proved require index < @items.size
+
+  claim identical(result, @items[index])
+
   chunk = index / chunk_size
   if chunk < @chunks.size {
     @chunks[chunk][index % chunk_size]
@@ -22,17 +35,27 @@ pub fn SharedList.at(self, index: Size) -> read T {
 }
 
 pub fn SharedList.push(edit self, take item: T) {
-  claim @starts_with(old self)
-  claim @count() == (old self).count() + 1 and identical(@at((old self).count()), old item)
+  proved require @items.size < 1 << 56
+
+  claim identical(@items, old @items + [old item])
 
   if @tail.size == chunk_size {
     full = Frozen.of(replace(edit @tail, []))
     @chunks.edit_value(chunks => chunks.push(full))
   }
 
+  @items = proof_only(@items + [item])
   @tail.push(item)
 }
 
-pub spec fn SharedList.starts_with(self, earlier: SharedList<T>) -> Bool {
-  earlier.count() <= @count() and every i in 0..earlier.count() { identical(@at(i), earlier.at(i)) }
+pub fn SharedList.append(edit self, take more: List<T>) {
+  proved require @items.size + more.size <= 1 << 56
+
+  claim identical(@items, old @items + old more)
+
+  for at, item in take more {
+    invariant identical(@items, old @items + (old more)[..at])
+
+    @push(item)
+  }
 }
