@@ -6,10 +6,11 @@ import ./grammar
 import ./grammar/bnf { Step }
 import ./grammar/derivations { Derivation, can_complete, completes, is_valid, leads, text_of }
 import ./grammar/errors
+import ./grammar/kinds
 import ./parser { Parser }
 import ./snapshot
 import ./tree/builder { Builder }
-import ./tree/entries { Entry }
+import ./tree/entries { Entry, spelled, tokens_in }
 import ./tree/shared_list { SharedList }
 
 pub type Grammar = grammar.Grammar
@@ -18,8 +19,7 @@ pub type GrammarProblem = errors.Problem
 pub type Snapshot = snapshot.Snapshot
 pub type Node = snapshot.Node
 pub type Label = snapshot.Label
-
-pub data Token { kind: Text, text: Text }
+pub type Token = kinds.Token
 
 // Why a token, or the end of the input, was refused. A list has the kinds that could have come.
 pub type Refusal = unknown_kind(Text) | unexpected(Text, List<Text>) | incomplete(List<Text>)
@@ -34,8 +34,8 @@ Refusal is Shown {
   }
 }
 
-fn one_of(kinds: [Text]) -> Text {
-  if kinds.is_empty() { "the end" } else { kinds.map(kind => "\"{kind}\"").join(" or ") }
+fn one_of(names: [Text]) -> Text {
+  if names.is_empty() { "the end" } else { names.map(name => "\"{name}\"").join(" or ") }
 }
 
 // One text that's arriving. A copy goes its own way, so keep one to undo tokens or to try some.
@@ -45,14 +45,19 @@ pub type Completer {
   builder: Builder,
   finals: SharedList<Entry>,
   pub readonly is_finished: Bool = false,
+
+  // The tokens that have been accepted.
+  internal readonly typed: ProofOnly<List<Token>> = proof_only([]),
 }
   claim identical(@parser.tables, @grammar.tables) and @parser.made_no_guess()
   claim @builder.is_ready(@grammar) and @builder.entries == @finals.items
   claim @builder.pending == if @is_finished { [] } else { @parser.pending[..] }
+  claim tokens_in(@grammar, @finals.items) == @typed
+  claim if @is_finished { is_valid(@grammar.tables.bnf, @parser.input()) }
   claim every method { @continues(old self) }
 
 pub fn Completer.new(grammar: Grammar) -> Completer {
-  claim result.input() == [] and not result.is_finished
+  claim result.typed == [] and result.input() == [] and not result.is_finished
 
   var reader = Parser.new(grammar.tables), tree = Builder.new(), finals = SharedList<Entry>.new()
   finals.append(tree.follow(grammar, reader.skip_empty_rules()))
@@ -64,6 +69,10 @@ pub fn Completer.push(edit self, kind: Str, text: Str) fails Refusal {
   claim if fails { identical(self, old self) }
   claim succeeds == (old self).can_take(kind)
   claim if succeeds {
+    @typed == old @typed + [Token { kind, text }] and not @is_finished
+  }
+
+  claim if succeeds {
     @grammar.kind_number(kind) is some(number) and @input() == (old self).input() + [number]
   }
 
@@ -72,13 +81,16 @@ pub fn Completer.push(edit self, kind: Str, text: Str) fails Refusal {
   steps = @parser.advance(number) else fail :unexpected(kind, @expected())
   all_steps = steps + @parser.skip_empty_rules()
   proof parser.leads_between(old @parser, all_steps, @parser)
+  prove text_of(all_steps) == [number]
+  prove spelled(@grammar, [number], text) == [Token { kind, text }]
   @finals.append(@builder.follow(@grammar, all_steps, text))
+  @typed = proof_only(@typed + [Token { kind, text }])
 }
 
 // Says that the input is over, which makes every node final, and refuses any later token. If the
 // input isn't valid as it stands, this fails and changes nothing.
 pub fn Completer.finish(edit self) fails Refusal {
-  claim @input() == (old self).input()
+  claim @typed == old @typed and @input() == (old self).input()
   claim succeeds == is_valid(@grammar.tables.bnf, @input())
   claim if succeeds { @is_finished } else { identical(self, old self) }
 
@@ -116,9 +128,12 @@ pub fn Completer.is_complete(self) -> Bool {
 // Returns the fewest tokens that make the input valid, each with its kind's placeholder as its
 // text.
 pub fn Completer.completion(self) -> List<Token> {
+  claim never panics
+  claim terminates
+
   // The input followed by the result is a valid text.
   claim any parse: Derivation {
-    @is_completed_by(parse) and @are_placeholders(result, text_of(parse.steps)[@input().size..])
+    @is_completed_by(parse) and result == @placeholders(text_of(parse.steps)[@input().size..])
   }
 
   // No valid text that starts with the input is shorter.
@@ -126,10 +141,12 @@ pub fn Completer.completion(self) -> List<Token> {
     if @is_completed_by(other) { text_of(other.steps).size >= @input().size + result.size }
   }
 
+  claim result == @placeholders(text_of(@parser.shortest_ending()))
+
   steps = @parser.shortest_ending()
   var tokens = List<Token>()
   for at, step in steps {
-    invariant @are_placeholders(tokens, text_of(steps[..at]))
+    invariant tokens == @placeholders(text_of(steps[..at]))
 
     :token(number) = step else continue
     kind = @grammar.kinds()[number]
@@ -144,6 +161,11 @@ pub fn Completer.completion(self) -> List<Token> {
 // Returns the tree of the input followed by its completion. Later tokens don't affect it. The time
 // that it takes depends on how much is unfinished, and not on how much is final.
 pub fn Completer.snapshot(self) -> Snapshot {
+  claim identical(result.grammar, @grammar) and result.finals.items == @finals.items
+  claim tokens_in(@grammar, result.finals.items) == @typed
+  claim tokens_in(@grammar, result.others) == @completion()
+  claim if @is_finished { result.final_count() == result.node_count() }
+
   var trial = copy @builder
   others = trial.follow(@grammar, @ending())
   snapshot.assemble(@grammar, @finals, others)
@@ -165,12 +187,8 @@ spec fn Completer.can_take(self, kind: Str) -> Bool {
   not @is_finished and can_complete(@grammar.tables.bnf, @input() + [number])
 }
 
-spec fn Completer.are_placeholders(self, tokens: [Token], numbers: [Size]) -> Bool {
-  tokens.size == numbers.size and every i, token in tokens {
-    @grammar.kinds().get(numbers[i]) is some(kind)
-      and token.kind == kind.name
-      and token.text == kind.placeholder
-  }
+spec fn Completer.placeholders(self, numbers: [Size]) -> [Token] {
+  spelled(@grammar, numbers, none)
 }
 
 // Whether this has all the final nodes that an earlier state had.

@@ -121,6 +121,10 @@ pub fn Parser.shortest_ending(self) -> List<Step> {
   claim never panics
   claim terminates
   claim is_parse(@tables.bnf, @history + result) and leads(@tables.bnf, @pending, result, [])
+  claim every step in result {
+    if step is :token(kind) { kind < @tables.bnf.kind_count }
+  }
+
   claim if @made_no_guess() {
     every other: Derivation {
       if completes(@tables.bnf, other.steps, @input()) {
@@ -135,6 +139,10 @@ pub fn Parser.shortest_ending(self) -> List<Step> {
   while not trial.pending.is_empty() {
     invariant identical(trial.tables, @tables) and trial.history == @history + steps
     invariant text_of(steps).size + trial.shortfall() == @shortfall()
+    invariant every step in steps {
+      if step is :token(kind) { kind < @tables.bnf.kind_count }
+    }
+
     decreases steps_left(@tables, trial.pending, none)
 
     steps.push(trial.take_step(none))

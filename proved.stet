@@ -1,5 +1,26 @@
 // Laws about several calls. This file is only here for its proofs, and users can't import it.
 import ./completer { Completer, Token }
+import ./snapshot { ids_lead_to_tokens }
+
+// A snapshot's tokens are those that were pushed, which are final, and then the completion, which
+// is invented.
+pub fn shows_input_then_completion(completer: Completer) -> ProofOnly<Bool> {
+  claim result
+
+  now = completer.snapshot()
+  tokens = now.root().tokens()
+  completion = completer.completion()
+  spec whole = completer.typed + completion
+  proof ids_lead_to_tokens(now.grammar, now.entries(), now.final_count())
+  proof_only(
+    tokens.size == whole.size and every i,
+    token in tokens {
+      token.name() == whole[i].kind
+        and token.token_text() == whole[i].text
+        and token.label() == if i < completer.typed.size { :final } else { :invented }
+    },
+  )
+}
 
 pub type Call = push(Token) | finish
 

@@ -1,6 +1,11 @@
 // The whole tree of an input and its completion, at one moment.
+part proofs/snapshot
+
 import ./grammar { Grammar }
-import ./tree/entries { Entry, is_parse_tree }
+import ./grammar/bnf { start_rule }
+import ./tree/entries {
+  Entry, are_nodes, is_node, is_parse_tree, roots, start_of, token_in, tokens_in,
+}
 import ./tree/shared_list { SharedList }
 
 // A final node is the same in every later snapshot. A growing one has some of the input, and more
@@ -8,7 +13,11 @@ import ./tree/shared_list { SharedList }
 pub type Label = final | growing | invented
 
 // The nodes are numbered from 0, each after its descendants. The final ones come first.
-pub type Snapshot { grammar: Grammar, finals: SharedList<Entry>, others: List<Entry> }
+pub type Snapshot {
+  internal readonly grammar: Grammar,
+  internal readonly finals: SharedList<Entry>,
+  internal readonly others: List<Entry>,
+}
   claim is_parse_tree(@grammar, @entries()) and @entries().size <= 1 << 56
 
 internal spec fn Snapshot.entries(self) -> [Entry] { @finals.items + @others }
@@ -30,23 +39,39 @@ pub fn Snapshot.node_count(self) -> Size { @finals.count() + @others.size }
 // snapshot's count on.
 pub fn Snapshot.final_count(self) -> Size { @finals.count() }
 
-pub fn Snapshot.root(self) -> Node { Node { snapshot: self, id: @node_count() - 1 } }
+pub fn Snapshot.root(self) -> Node {
+  // It's a match of the first rule, and every other node is within it.
+  claim result.id == @node_count() - 1 and @entries()[result.id] == :rule(start_rule, 0)
+
+  proof root_is_last(self)
+  Node { snapshot: self, id: @node_count() - 1 }
+}
 
 pub fn Snapshot.node(self, id: Int) -> Node? {
   if 0 <= id < @node_count() { Node { snapshot: self, id } } else { none }
 }
 
 fn Snapshot.entry(self, id: Size) -> read Entry {
+  proved require id < @entries().size
+
+  claim result == @entries()[id] and is_node(@grammar, @entries()[..id], result)
+
+  proof each_is_node(@grammar, @entries(), id)
   if id < @final_count() { @finals.at(id) } else { @others[id - @final_count()] }
 }
 
 // A node's descendants have the ids from this one up to its own.
 internal fn Snapshot.first_within(self, id: Size) -> Size {
+  proved require id < @entries().size
+
+  claim result == start_of(@entries(), id)
+
   if @entry(id) is :rule(_, first) { first } else { id }
 }
 
 // A token, or a match of a rule. It borrows its snapshot. A final node keeps its id for good.
-pub type Node { snapshot: read Snapshot, pub readonly id: Size }
+pub type Node { internal readonly snapshot: read Snapshot, pub readonly id: Size }
+  claim @id < @snapshot.entries().size
 
 pub fn Node.label(self) -> Label {
   final_count = @snapshot.final_count()
@@ -80,12 +105,33 @@ pub fn Node.children(self) -> List<Node> {
 
 // Returns every token at or below this node, in order.
 pub fn Node.tokens(self) -> List<Node> {
+  spec all = @snapshot.entries()
+  claim @are_at(result, token_ids(all[..@id + 1], start_of(all, @id)))
+
   var found = List<Node>()
-  for id in @snapshot.first_within(@id)..=@id {
+  for id in @snapshot.first_within(@id)..@id + 1 {
+    invariant @are_at(found, token_ids(all[..id], start_of(all, @id)))
+
     if @snapshot.entry(id) is :token(_, _) { found.push(Node { ..self, id }) }
   }
 
   found
+}
+
+// Whether these are the nodes of this one's snapshot that have these ids.
+spec fn Node.are_at(self, nodes: [Node], ids: [Int]) -> Bool {
+  nodes.size == ids.size
+    and every i, node in nodes { node.id == ids[i] and identical(node.snapshot, @snapshot) }
+}
+
+// Returns the ids of the tokens from `first` on.
+internal spec fn token_ids(all: [Entry], first: Int) -> [Int] {
+  claim every id in result { 0 <= id and first <= id < all.size }
+
+  id = all.size - 1
+  if id < max(first, 0) { return [] }
+  earlier = token_ids(all[..id], first)
+  if all[id] is :token(_, _) { earlier + [id] } else { earlier }
 }
 
 // Writes the tree on one line, as in ~list('[' item('1') +']'), where ~ marks what's growing and +

@@ -1,6 +1,7 @@
 // The kinds of token in a grammar, which are numbered in the order that they were added.
 
 pub data Kind { name: Text, placeholder: Text }
+pub data Token { kind: Text, text: Text }
 
 pub type Kinds { pub readonly all: List<Kind> = [], numbers: Map<Text, Size> = Map() }
   claim every name, number in @numbers { number < @all.size and @all[number].name == name }

@@ -4,10 +4,10 @@ part proofs/builder
 
 import ../grammar { Grammar }
 import ../grammar/bnf { Step, Symbol, has_alternative, start_rule }
-import ../grammar/derivations { after_all, leads }
+import ../grammar/derivations { after_all, leads, text_of }
 import ./entries {
   Entry, alternative_matches, are_nodes, is_forest, is_node, is_parse_tree, matches, root_symbols,
-  start_of, still_matches, symbol_of,
+  start_of, still_matches, spelled, symbol_of, tokens_in,
 }
 
 // A rule that has begun. `remaining` counts the symbols in it that haven't.
@@ -44,12 +44,15 @@ pub fn Builder.follow(
     leads(grammar.tables.bnf, @pending, steps, after_all(grammar.tables.bnf, @pending, steps))
 
   claim @is_ready(grammar) and @pending == end and @entries == old @entries + result
+  claim if steps == [] { result == [] }
   claim if end == [] { is_parse_tree(grammar, @entries) }
+  claim tokens_in(grammar, result) == spelled(grammar, text_of(steps), typed)
 
   var ended = List<Entry>()
   for at, step in steps {
     invariant @is_ready(grammar) and leads(grammar.tables.bnf, @pending, steps[at..], end)
     invariant @entries == old @entries + ended
+    invariant tokens_in(grammar, ended) == spelled(grammar, text_of(steps[..at]), typed)
 
     @take_symbol(grammar)
     match step {
@@ -101,10 +104,12 @@ fn Builder.end_rules(edit self, grammar: Grammar, edit ended: List<Entry>) {
 
   claim @is_ready(grammar) and @pending == old @pending
   claim (old ended).is_prefix_of(ended) and @entries == old @entries + ended[old ended.size..]
+  claim tokens_in(grammar, ended) == tokens_in(grammar, old ended)
 
   while @open_rules.last() is some(open) and open.remaining == 0 {
     invariant @fits(grammar, []) and @pending == old @pending
     invariant (old ended).is_prefix_of(ended) and @entries == old @entries + ended[old ended.size..]
+    invariant tokens_in(grammar, ended) == tokens_in(grammar, old ended)
 
     _ = @open_rules.pop()
     @put_out(grammar, :rule(open.rule, open.first), edit ended)

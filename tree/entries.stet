@@ -2,6 +2,7 @@
 // definitions here say when such a list is a parse tree, and are only for proofs.
 import ../grammar { Grammar }
 import ../grammar/bnf { Symbol, has_alternative, start_rule }
+import ../grammar/kinds { Token }
 
 // A token has its kind and its text. A rule has its number, and the position of its first
 // descendant, which is its own position if it has none.
@@ -58,6 +59,25 @@ pub spec fn symbol_of(entry: Entry) -> Symbol {
     :token(kind, _) => :token(kind)
     :rule(rule, _) => :rule(rule)
   }
+}
+
+// Returns the tokens among these entries.
+pub spec fn tokens_in(grammar: Grammar, entries: [Entry]) -> [Token] {
+  entries.flat_map(entry => token_in(grammar, entry))
+}
+
+pub spec fn token_in(grammar: Grammar, entry: Entry) -> [Token] {
+  if entry is :token(kind, text) { [token_of(grammar, kind, text)] } else { [] }
+}
+
+// Returns a token of each of these kinds, with the typed text or else its placeholder.
+pub spec fn spelled(grammar: Grammar, numbers: [Size], typed: Str?) -> [Token] {
+  numbers.map(number => token_of(grammar, number, typed))
+}
+
+spec fn token_of(grammar: Grammar, number: Size, typed: Str?) -> Token {
+  kind = grammar.kinds().get(number) else return Token { kind: "", text: "" }
+  Token { kind: kind.name, text: typed else kind.placeholder }
 }
 
 // Whether this rule has a node, and one of its alternatives turns into these symbols when helpers

@@ -1,0 +1,36 @@
+// What follows for each node from a snapshot's being a parse tree.
+part of snapshot
+
+proof fn each_is_node(rules: Grammar, all: [Entry], id: Size) {
+  require are_nodes(rules, all), id < all.size
+  claim is_node(rules, all[..id], all[id])
+
+  if id < all.size - 1 { each_is_node(rules, all[..all.size - 1], id) }
+}
+
+proof fn root_is_last(snapshot: Snapshot) {
+  spec all = snapshot.entries()
+  claim all.last() == :rule(start_rule, 0)
+
+  prove roots(all, 0).size == 1
+  prove roots(all[..start_of(all, all.size - 1)], 0).size == 0
+}
+
+// The ids lead to the tokens, and those of the first `count` entries come first.
+internal proof fn ids_lead_to_tokens(rules: Grammar, all: [Entry], count: Int) {
+  require 0 <= count <= all.size
+
+  spec tokens = tokens_in(rules, all)
+  claim token_ids(all, 0).size == tokens.size
+  claim every i, id in token_ids(all, 0) {
+    token_in(rules, all[id]) == [tokens[i]]
+      and (id < count) == (i < tokens_in(rules, all[..count]).size)
+  }
+
+  if all.last() is some(entry) {
+    earlier = all[..all.size - 1]
+    ids_lead_to_tokens(rules, earlier, min(count, earlier.size))
+    prove tokens == tokens_in(rules, earlier) + token_in(rules, entry)
+    prove tokens == tokens_in(rules, all[..count]) + tokens_in(rules, all[count..])
+  }
+}
