@@ -1,5 +1,5 @@
 // Laws about several calls. This file is only here for its proofs, and users can't import it.
-import ./completer { Completer, Token }
+import ./completer { Completer, Node, Token }
 import ./snapshot { ids_lead_to_tokens }
 
 // A snapshot's tokens are those that were pushed, which are final, and then the completion, which
@@ -22,10 +22,21 @@ pub fn shows_input_then_completion(completer: Completer) -> ProofOnly<Bool> {
   )
 }
 
+// All that's below a final node is final, and all that's below an invented node is invented. So no
+// invented node holds a token that was typed, and no final node holds one that wasn't.
+pub fn label_covers_descendants(node: Node) -> Bool {
+  claim result
+
+  label = node.label()
+  if label == :growing { return node.token_text() is none }
+  node.children().all(child => child.label() == label)
+    and node.tokens().all(token => token.label() == label)
+}
+
 pub type Call = push(Token) | finish
 
 // A node labeled final never changes, whatever comes next and whether or not it's accepted. Its
-// descendants are the same nodes, and are final too, since their ids are lower.
+// children and tokens have the same ids, and are final too, so they don't change either.
 pub fn stays_if_final(take completer: Completer, id: Int, calls: [Call]) -> Bool {
   claim result
 
@@ -45,8 +56,14 @@ pub fn stays_if_final(take completer: Completer, id: Int, calls: [Call]) -> Bool
 
   after = completer.snapshot()
   now = after.node(id) else return false
+  prove after.entries()[..id + 1] == before.entries()[..id + 1]
+  prove after.entries()[..id] == before.entries()[..id]
+  prove after.entries()[id] == before.entries()[id]
   now.label() == :final
     and now.name() == was.name()
     and now.token_text() == was.token_text()
-    and after.first_within(now.id) == before.first_within(was.id)
+    and ids(now.children()) == ids(was.children())
+    and ids(now.tokens()) == ids(was.tokens())
 }
+
+fn ids(nodes: [Node]) -> List<Size> { nodes.map(node => node.id) }

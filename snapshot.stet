@@ -2,9 +2,10 @@
 part proofs/snapshot
 
 import ./grammar { Grammar }
-import ./grammar/bnf { start_rule }
+import ./grammar/bnf { Symbol, start_rule }
 import ./tree/entries {
-  Entry, are_nodes, is_node, is_parse_tree, roots, start_of, token_in, tokens_in,
+  Entry, are_nodes, is_forest, is_node, is_parse_tree, matches, roots, Root, root_symbols,
+  symbol_of, start_of, token_in, tokens_in,
 }
 import ./tree/shared_list { SharedList }
 
@@ -61,7 +62,7 @@ fn Snapshot.entry(self, id: Size) -> read Entry {
 }
 
 // A node's descendants have the ids from this one up to its own.
-internal fn Snapshot.first_within(self, id: Size) -> Size {
+fn Snapshot.first_within(self, id: Size) -> Size {
   proved require id < @entries().size
 
   claim result == start_of(@entries(), id)
@@ -93,12 +94,31 @@ pub fn Node.token_text(self) -> Str? {
 }
 
 pub fn Node.children(self) -> List<Node> {
+  spec all = @snapshot.entries()
+  spec first = start_of(all, @id)
+  claim @are_at(result, root_ids(all[..@id], first).reversed())
+  claim every child in result { first <= start_of(all, child.id) and child.id < @id }
+
+  // A rule's children match it.
+  claim if all[@id] is :rule(rule, _) {
+    matches(@snapshot.grammar, rule, result.reversed().map(child => child.symbol()))
+  }
+
   var found = List<Node>(), end = @id
   while end > @snapshot.first_within(@id) {
+    invariant first <= end <= @id and is_forest(all[..end], first)
+    invariant found.map(child => child.as_root()) + roots(all[..end], first)
+      == roots(all[..@id], first)
+    invariant every child in found {
+      identical(child.snapshot, @snapshot) and first <= start_of(all, child.id) and child.id < @id
+    }
+
     found.push(Node { ..self, id: end - 1 })
     end = @snapshot.first_within(end - 1)
   }
 
+  prove found.map(child => child.symbol()) == root_symbols(all[..@id], first)
+  prove @are_at(found, root_ids(all[..@id], first))
   found.reverse()
   found
 }
@@ -123,6 +143,12 @@ spec fn Node.are_at(self, nodes: [Node], ids: [Int]) -> Bool {
   nodes.size == ids.size
     and every i, node in nodes { node.id == ids[i] and identical(node.snapshot, @snapshot) }
 }
+
+spec fn Node.symbol(self) -> Symbol { symbol_of(@snapshot.entries()[@id]) }
+
+spec fn Node.as_root(self) -> Root { Root { id: @id, symbol: @symbol() } }
+
+spec fn root_ids(all: [Entry], first: Int) -> [Int] { roots(all, first).map(root => root.id) }
 
 // Returns the ids of the tokens from `first` on.
 internal spec fn token_ids(all: [Entry], first: Int) -> [Int] {

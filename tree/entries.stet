@@ -29,23 +29,23 @@ pub spec fn is_node(grammar: Grammar, earlier: [Entry], entry: Entry) -> Bool {
 }
 
 // Whether the entries from `first` on are whole trees.
-pub spec fn is_forest(entries: [Entry], first: Size) -> Bool {
+pub spec fn is_forest(entries: [Entry], first: Int) -> Bool {
   claim if result { first <= entries.size }
 
-  if entries.size <= first { return entries.size == first }
+  if entries.size <= max(first, 0) { return entries.size == first }
   is_forest(entries[..start_of(entries, entries.size - 1)], first)
 }
 
 pub spec data Root { id: Int, symbol: Symbol }
 
 // Returns the roots of those trees, last to first.
-pub spec fn roots(entries: [Entry], first: Size) -> [Root] {
-  if entries.size <= first { return [] }
+pub spec fn roots(entries: [Entry], first: Int) -> [Root] {
+  if entries.size <= max(first, 0) { return [] }
   id = entries.size - 1
   [Root { id, symbol: symbol_of(entries[id]) }] + roots(entries[..start_of(entries, id)], first)
 }
 
-pub spec fn root_symbols(entries: [Entry], first: Size) -> [Symbol] {
+pub spec fn root_symbols(entries: [Entry], first: Int) -> [Symbol] {
   roots(entries, first).map(root => root.symbol)
 }
 
