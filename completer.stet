@@ -9,7 +9,7 @@ import ./grammar/errors
 import ./grammar/kinds
 import ./parser { Parser }
 import ./snapshot
-import ./tree/builder { Builder }
+import ./tree/builder { Builder, add_counts }
 import ./tree/entries { Entry, spelled, tokens_in }
 import ./tree/shared_list { SharedList }
 
@@ -57,6 +57,8 @@ pub type Completer {
   claim every method { @continues(old self) }
 
 pub fn Completer.new(grammar: Grammar) -> Completer {
+  claim never panics except [add_counts]
+  claim terminates
   claim result.typed == [] and result.input() == [] and not result.is_finished
 
   var reader = Parser.new(grammar.tables), tree = Builder.new(), finals = SharedList<Entry>.new()
@@ -66,6 +68,8 @@ pub fn Completer.new(grammar: Grammar) -> Completer {
 
 // Adds the next token. If no valid text could have it next, this fails and changes nothing.
 pub fn Completer.push(edit self, kind: Str, text: Str) fails Refusal {
+  claim never panics except [add_counts]
+  claim terminates
   claim if fails { identical(self, old self) }
   claim succeeds == (old self).can_take(kind)
   claim if succeeds {
@@ -90,6 +94,8 @@ pub fn Completer.push(edit self, kind: Str, text: Str) fails Refusal {
 // Says that the input is over, which makes every node final, and refuses any later token. If the
 // input isn't valid as it stands, this fails and changes nothing.
 pub fn Completer.finish(edit self) fails Refusal {
+  claim never panics except [add_counts]
+  claim terminates
   claim @typed == old @typed and @input() == (old self).input()
   claim succeeds == is_valid(@grammar.tables.bnf, @input())
   claim if succeeds { @is_finished } else { identical(self, old self) }
@@ -108,6 +114,8 @@ fn Completer.ending(self) -> List<Step> {
 
 // Returns the kinds of token that `push` would accept now.
 pub fn Completer.expected(self) -> List<Text> {
+  claim never panics
+  claim terminates
   claim result == @grammar.kinds().map(kind => kind.name).filter(name => @can_take(name))
 
   var names = List<Text>()
@@ -120,6 +128,8 @@ pub fn Completer.expected(self) -> List<Text> {
 
 // Whether the input is valid as it stands. More tokens may still be accepted.
 pub fn Completer.is_complete(self) -> Bool {
+  claim never panics
+  claim terminates
   claim result == is_valid(@grammar.tables.bnf, @input())
 
   @parser.is_complete()
@@ -161,6 +171,8 @@ pub fn Completer.completion(self) -> List<Token> {
 // Returns the tree of the input followed by its completion. Later tokens don't affect it. The time
 // that it takes depends on how much is unfinished, and not on how much is final.
 pub fn Completer.snapshot(self) -> Snapshot {
+  claim never panics except [add_counts]
+  claim terminates
   claim identical(result.grammar, @grammar) and result.finals.items == @finals.items
   claim tokens_in(@grammar, result.finals.items) == @typed
   claim tokens_in(@grammar, result.others) == @completion()

@@ -34,13 +34,23 @@ internal fn assemble(
   Snapshot { grammar, finals, others }
 }
 
-pub fn Snapshot.node_count(self) -> Size { @finals.count() + @others.size }
+pub fn Snapshot.node_count(self) -> Size {
+  claim never panics
+
+  @finals.count() + @others.size
+}
 
 // The nodes with an id below this are final, so a preview only has to redraw from the last
 // snapshot's count on.
-pub fn Snapshot.final_count(self) -> Size { @finals.count() }
+pub fn Snapshot.final_count(self) -> Size {
+  claim never panics
+
+  @finals.count()
+}
 
 pub fn Snapshot.root(self) -> Node {
+  claim never panics
+
   // It's a match of the first rule, and every other node is within it.
   claim result.id == @node_count() - 1 and @entries()[result.id] == :rule(start_rule, 0)
 
@@ -49,6 +59,8 @@ pub fn Snapshot.root(self) -> Node {
 }
 
 pub fn Snapshot.node(self, id: Int) -> Node? {
+  claim never panics
+
   if 0 <= id < @node_count() { Node { snapshot: self, id } } else { none }
 }
 
@@ -75,6 +87,8 @@ pub type Node { internal readonly snapshot: read Snapshot, pub readonly id: Size
   claim @id < @snapshot.entries().size
 
 pub fn Node.label(self) -> Label {
+  claim never panics
+
   final_count = @snapshot.final_count()
   if @id < final_count { return :final }
   if @snapshot.first_within(@id) < final_count { :growing } else { :invented }
@@ -82,6 +96,8 @@ pub fn Node.label(self) -> Label {
 
 // Returns a rule's name, or a token's kind.
 pub fn Node.name(self) -> Str {
+  claim never panics
+
   match @snapshot.entry(@id) {
     :token(kind, _) => @snapshot.grammar.kinds()[kind].name
     :rule(rule, _) => @snapshot.grammar.origin(rule).name
@@ -90,14 +106,19 @@ pub fn Node.name(self) -> Str {
 
 // Returns a token's text, or none if this is a rule.
 pub fn Node.token_text(self) -> Str? {
+  claim never panics
+
   if @snapshot.entry(@id) is :token(_, text) { text } else { none }
 }
 
 pub fn Node.children(self) -> List<Node> {
   spec all = @snapshot.entries()
   spec first = start_of(all, @id)
+  claim never panics
+  claim terminates
   claim @are_at(result, root_ids(all[..@id], first).reversed())
   claim every child in result { first <= start_of(all, child.id) and child.id < @id }
+  claim result.sum(child => child.size()) == @size() - 1
 
   // A rule's children match it.
   claim if all[@id] is :rule(rule, _) {
@@ -106,6 +127,7 @@ pub fn Node.children(self) -> List<Node> {
 
   var found = List<Node>(), end = @id
   while end > @snapshot.first_within(@id) {
+    invariant found.sum(child => child.size()) == @id - end
     invariant first <= end <= @id and is_forest(all[..end], first)
     invariant found.map(child => child.as_root()) + roots(all[..end], first)
       == roots(all[..@id], first)
@@ -126,6 +148,8 @@ pub fn Node.children(self) -> List<Node> {
 // Returns every token at or below this node, in order.
 pub fn Node.tokens(self) -> List<Node> {
   spec all = @snapshot.entries()
+  claim never panics
+  claim terminates
   claim @are_at(result, token_ids(all[..@id + 1], start_of(all, @id)))
 
   var found = List<Node>()
@@ -142,6 +166,13 @@ pub fn Node.tokens(self) -> List<Node> {
 spec fn Node.are_at(self, nodes: [Node], ids: [Int]) -> Bool {
   nodes.size == ids.size
     and every i, node in nodes { node.id == ids[i] and identical(node.snapshot, @snapshot) }
+}
+
+// The number of nodes at or below this one.
+spec fn Node.size(self) -> Int {
+  claim result >= 1
+
+  @id + 1 - start_of(@snapshot.entries(), @id)
 }
 
 spec fn Node.symbol(self) -> Symbol { symbol_of(@snapshot.entries()[@id]) }
@@ -164,9 +195,14 @@ internal spec fn token_ids(all: [Entry], first: Int) -> [Int] {
 // what's invented. It doesn't recurse, since the input decides how deep a tree is.
 pub Node is Shown {
   fn text(self) -> Text {
+    claim never panics
+    claim terminates
+
     // A none stands for the end of a rule.
     var out = "", pending: List<Node?> = [self]
     while pending.pop() is some(next) {
+      decreases passes_left(pending)
+
       node = next else {
         out.add(")")
         continue
@@ -179,7 +215,13 @@ pub Node is Shown {
       } else {
         out.add("{node.name()}(")
         pending.push(none)
-        for child in reverse node.children() { pending.push(child) }
+        spec others = passes_left(pending)
+        children = node.children()
+        for at, child in reverse children {
+          invariant passes_left(pending) == others + 2 * children[at..].sum(done => done.size())
+
+          pending.push(child)
+        }
       }
     }
 

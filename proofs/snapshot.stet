@@ -34,3 +34,10 @@ internal proof fn ids_lead_to_tokens(rules: Grammar, all: [Entry], count: Int) {
     prove tokens == tokens_in(rules, all[..count]) + tokens_in(rules, all[count..])
   }
 }
+
+// Writing a tree takes a pass to start each node, and at most one to end it.
+spec fn passes_left(pending: [Node?]) -> Int {
+  claim result >= 0
+
+  pending.sum(next => if next is some(node) { 2 * node.size() } else { 1 })
+}
