@@ -52,7 +52,10 @@ pub type Completer {
   claim identical(@parser.tables, @grammar.tables) and @parser.made_no_guess()
   claim @builder.is_ready(@grammar) and @builder.entries == @finals.items
   claim @builder.pending == if @is_finished { [] } else { @parser.pending[..] }
-  claim tokens_in(@grammar, @finals.items) == @typed
+  claim tokens_in(@grammar, @finals.items) == @typed and @typed.size == @parser.input().size
+  claim @builder.node_count()
+    <= if @is_finished { @parser.full_size() } else { @parser.history.size }
+  claim @parser.full_size() <= (@typed.size + 1) * @grammar.tables.max_nodes
   claim if @is_finished { is_valid(@grammar.tables.bnf, @parser.input()) }
   claim every method { @continues(old self) }
 
@@ -177,6 +180,7 @@ pub fn Completer.snapshot(self) -> Snapshot {
   claim tokens_in(@grammar, result.finals.items) == @typed
   claim tokens_in(@grammar, result.others) == @completion()
   claim if @is_finished { result.final_count() == result.node_count() }
+  claim result.node_count() <= (@typed.size + 1) * @grammar.tables.max_nodes
 
   var trial = copy @builder
   others = trial.follow(@grammar, @ending())

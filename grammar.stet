@@ -21,6 +21,8 @@ pub fn Grammar.new(
   placeholders: [(Str, Str)] = [],
   max_nodes_per_token: Size = 100_000,
 ) -> Grammar fails GrammarError {
+  claim if succeeds { result.tables.max_nodes == max_nodes_per_token }
+
   definition = notation.read(rules, placeholders)
   tables = Tables.new(definition.bnf, max_nodes_per_token) catch defect {
     fail explain(defect, definition, rules)

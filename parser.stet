@@ -36,8 +36,12 @@ pub spec fn Parser.input(self) -> [Size] { text_of(@history) }
 // copy.
 pub spec fn Parser.made_no_guess(self) -> Bool { is_forced(@tables.bnf, @history, @input()) }
 
+// The number of steps in the parse of the input and its shortest ending.
+pub spec fn Parser.full_size(self) -> Int { @history.size + tree_size(@tables.guides, @pending) }
+
 pub fn Parser.new(take tables: Frozen<Tables>) -> Parser {
   claim result.input() == [] and result.made_no_guess()
+  claim result.full_size() <= result.tables.max_nodes
 
   Parser { tables, pending: [:rule(start_rule)] }
 }
@@ -70,6 +74,8 @@ pub fn Parser.advance(edit self, kind: Size) -> List<Step>? {
     identical(self, old self)
   }
 
+  claim @full_size() <= (old self).full_size() + @tables.max_nodes
+
   // A token is refused exactly if no valid text has it next.
   claim if (old self).made_no_guess() {
     (result is not none) == can_complete(@tables.bnf, (old self).input() + [kind])
@@ -81,8 +87,11 @@ pub fn Parser.advance(edit self, kind: Size) -> List<Step>? {
   // couldn't bring them back if it then met a mismatch.
   if not @accepts(kind) { return none }
 
+  proof soundness.growth_is_within(@tables.guides, @pending, kind, @tables.max_nodes)
   var steps = List<Step>()
   loop {
+    invariant steps.size + steps_left(@tables, @pending, kind)
+      <= steps_left(@tables, old @pending, kind)
     invariant @history == old @history + steps and text_of(steps) == []
     invariant starts(@tables.guides, @pending, kind)
     invariant if (old self).made_no_guess() { is_forced(@tables.bnf, @history, @input() + [kind]) }
@@ -102,11 +111,13 @@ pub fn Parser.skip_empty_rules(edit self) -> List<Step> {
   claim never panics
   claim terminates
   claim @history == old @history + result and @input() == (old self).input()
+  claim @full_size() <= (old self).full_size()
 
   var steps = List<Step>()
   while @pending.last() is some(:rule(rule)) and @tables.guides[rule].is_always_empty {
     invariant @history == old @history + steps and text_of(steps) == []
     invariant if (old self).made_no_guess() { @made_no_guess() }
+    invariant @full_size() <= (old self).full_size()
     decreases steps_left(@tables, @pending, none)
 
     proof if @made_no_guess() { empty_rule_forces_step(self, rule) }
@@ -121,6 +132,7 @@ pub fn Parser.shortest_ending(self) -> List<Step> {
   claim never panics
   claim terminates
   claim is_parse(@tables.bnf, @history + result) and leads(@tables.bnf, @pending, result, [])
+  claim @history.size + result.size <= @full_size()
   claim every step in result {
     if step is :token(kind) { kind < @tables.bnf.kind_count }
   }
@@ -143,6 +155,7 @@ pub fn Parser.shortest_ending(self) -> List<Step> {
       if step is :token(kind) { kind < @tables.bnf.kind_count }
     }
 
+    invariant trial.full_size() <= @full_size()
     decreases steps_left(@tables, trial.pending, none)
 
     steps.push(trial.take_step(none))

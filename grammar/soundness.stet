@@ -3,10 +3,12 @@
 import ./bnf { Bnf, Symbol }
 import ./lookahead { Guide }
 
-pub fn check_guides(grammar: Bnf, guides: [Guide]) -> Bool {
+pub fn check_guides(grammar: Bnf, guides: [Guide], max_nodes: Size) -> Bool {
   claim if result { cover(grammar, guides) and are_sound(grammar, guides) }
+  claim if result { are_within(guides, max_nodes) }
 
   if not check_cover(grammar, guides) { return false }
+  if guides.any(guide => guide.size + guide.growth > max_nodes) { return false }
   for rule, alternatives in grammar.rules {
     for alternative, symbols in alternatives {
       if not check_length(guides, rule, alternative, symbols) { return false }
@@ -123,6 +125,10 @@ pub spec fn cover(grammar: Bnf, guides: [Guide]) -> Bool {
       and guide.shortest < count
       and every picked in guide.predicted { (picked else 0) < count }
   }
+}
+
+pub spec fn are_within(guides: [Guide], max_nodes: Size) -> Bool {
+  every guide in guides { guide.size + guide.growth <= max_nodes }
 }
 
 pub spec fn are_sound(grammar: Bnf, guides: [Guide]) -> Bool {
@@ -274,6 +280,11 @@ pub proof fn growth_joined(guides: [Guide], below: [Symbol], top: [Symbol], kind
     == if is_skipped { growth_by(guides, below, kind) } else { growth_by(guides, top, kind) }
 
   if top.size > 0 { growth_joined(guides, below, top[..top.size - 1], kind) }
+}
+
+pub proof fn growth_is_within(guides: [Guide], symbols: [Symbol], kind: Size, max_nodes: Size) {
+  require are_within(guides, max_nodes)
+  claim growth_by(guides, symbols, kind) <= max_nodes
 }
 
 pub proof fn followers_joined(

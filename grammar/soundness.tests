@@ -13,6 +13,7 @@ type Damage =
   | wrong_size
   | lost_growth
   | lost_inner_growth
+  | over_the_limit
   | lost_guide
   | lost_kind
   | unknown_shortest
@@ -21,7 +22,7 @@ type Damage =
 test "the check passes real guides, and catches each kind of mistake" {
   grammar = notation.read("s = t b | c c  t = a | ()", [("a", "a"), ("b", "b"), ("c", "c")]).bnf
   var guides = guides_for(grammar, 100)
-  expect check_guides(grammar, guides)
+  expect check_guides(grammar, guides, 100)
 
   match each(Damage.all) {
     :too_short => guides[0].length = 0
@@ -35,11 +36,12 @@ test "the check passes real guides, and catches each kind of mistake" {
     :wrong_size => guides[0].size += each(-1, 1)
     :lost_growth => guides[1].growth = 0
     :lost_inner_growth => guides[0].growth = 0
+    :over_the_limit => guides[0].growth = 100
     :lost_guide => guides.truncate(1)
     :lost_kind => guides[1].followers.truncate(2)
     :unknown_shortest => guides[0].shortest = 2
     :unknown_prediction => guides[1].predicted[2] = 2
   }
 
-  expect not check_guides(grammar, guides)
+  expect not check_guides(grammar, guides, 100)
 }

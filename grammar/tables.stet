@@ -1,15 +1,20 @@
 // A grammar together with what a parser looks up about it.
 import ./bnf { Bnf, Defect, Symbol }
 import ./lookahead { Guide, guides_for }
-import ./soundness { are_sound, check_guides, cover, least_length, starts }
+import ./soundness { are_sound, are_within, check_guides, cover, least_length, starts }
 
-pub type Tables { pub readonly bnf: Bnf, pub readonly guides: List<Guide> }
+pub type Tables {
+  pub readonly bnf: Bnf,
+  pub readonly guides: List<Guide>,
+  pub readonly max_nodes: Size,
+}
   claim cover(@bnf, @guides) and are_sound(@bnf, @guides)
+  claim are_within(@guides, @max_nodes)
 
 pub fn Tables.new(take grammar: Bnf, max_nodes: Size) -> Tables fails Defect {
   guides = guides_for(grammar, max_nodes)
-  if not check_guides(grammar, guides) { panic("the analysis of a grammar is sound") }
-  Tables { bnf: grammar, guides }
+  if not check_guides(grammar, guides, max_nodes) { panic("the analysis of a grammar is sound") }
+  Tables { bnf: grammar, guides, max_nodes }
 }
 
 pub fn Tables.is_optional(self, symbol: Symbol) -> Bool {

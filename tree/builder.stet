@@ -30,6 +30,9 @@ pub spec fn Builder.is_ready(self, grammar: Grammar) -> Bool {
   @fits(grammar, []) and @open_rules.last()?.remaining != 0
 }
 
+// The number of nodes that have begun, whether or not they've ended.
+pub spec fn Builder.node_count(self) -> Int { @entry_count + @open_rules.size }
+
 // Returns the nodes that these steps bring to an end. A token gets the typed text if there is one,
 // and otherwise its placeholder.
 pub fn Builder.follow(
@@ -44,6 +47,7 @@ pub fn Builder.follow(
     leads(grammar.tables.bnf, @pending, steps, after_all(grammar.tables.bnf, @pending, steps))
 
   claim @is_ready(grammar) and @pending == end and @entries == old @entries + result
+  claim @node_count() <= (old self).node_count() + steps.size
   claim if steps == [] { result == [] }
   claim if end == [] { is_parse_tree(grammar, @entries) }
   claim tokens_in(grammar, result) == spelled(grammar, text_of(steps), typed)
@@ -51,7 +55,7 @@ pub fn Builder.follow(
   var ended = List<Entry>()
   for at, step in steps {
     invariant @is_ready(grammar) and leads(grammar.tables.bnf, @pending, steps[at..], end)
-    invariant @entries == old @entries + ended
+    invariant @entries == old @entries + ended and @node_count() <= (old self).node_count() + at
     invariant tokens_in(grammar, ended) == spelled(grammar, text_of(steps[..at]), typed)
 
     @take_symbol(grammar)
@@ -72,7 +76,7 @@ fn Builder.take_symbol(edit self, grammar: Grammar) {
 
   spec top = old @pending.size - 1
   claim @fits(grammar, [(old @pending)[top]]) and @pending == (old @pending)[..top]
-  claim @entries == old @entries
+  claim @entries == old @entries and @node_count() == (old self).node_count()
 
   if edit @open_rules.last() is some(parent) { parent.remaining -= 1 }
   @pending = proof_only(@pending[..top])
@@ -84,6 +88,7 @@ fn Builder.begin(edit self, grammar: Grammar, rule: Size, alternative: Size) {
     has_alternative(grammar.tables.bnf, rule, alternative)
 
   claim @fits(grammar, []) and @entries == old @entries
+  claim @node_count() <= (old self).node_count() + 1
   claim @pending == old @pending + grammar.tables.bnf.rules[rule][alternative]
 
   symbols = grammar.tables.bnf.rules[rule][alternative]
@@ -103,11 +108,13 @@ fn Builder.end_rules(edit self, grammar: Grammar, edit ended: List<Entry>) {
   proved require @fits(grammar, [])
 
   claim @is_ready(grammar) and @pending == old @pending
+  claim @node_count() == (old self).node_count()
   claim (old ended).is_prefix_of(ended) and @entries == old @entries + ended[old ended.size..]
   claim tokens_in(grammar, ended) == tokens_in(grammar, old ended)
 
   while @open_rules.last() is some(open) and open.remaining == 0 {
     invariant @fits(grammar, []) and @pending == old @pending
+    invariant @node_count() == (old self).node_count()
     invariant (old ended).is_prefix_of(ended) and @entries == old @entries + ended[old ended.size..]
     invariant tokens_in(grammar, ended) == tokens_in(grammar, old ended)
 
