@@ -2,6 +2,8 @@
 
 pub module
 
+must only panic explicitly
+
 import ./grammar
 import ./grammar/bnf { Step }
 import ./grammar/derivations { Derivation, can_complete, completes, is_valid, leads, text_of }

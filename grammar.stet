@@ -21,6 +21,7 @@ pub fn Grammar.new(
   placeholders: [(Str, Str)] = [],
   max_nodes_per_token: Size = 100_000,
 ) -> Grammar fails GrammarError {
+  claim terminates
   claim if succeeds { result.tables.max_nodes == max_nodes_per_token }
 
   definition = notation.read(rules, placeholders)
@@ -33,6 +34,8 @@ pub fn Grammar.new(
 }
 
 fn explain(defect: Defect, definition: Definition, rules: Str) -> GrammarError {
+  proved require defect.is_in(definition.bnf)
+
   origin = definition.origins[defect.rule]
   error_at(rules, origin.offset, match defect.flaw {
     :endless => :endless(origin.name)
@@ -46,9 +49,17 @@ fn explain(defect: Defect, definition: Definition, rules: Str) -> GrammarError {
 
 internal fn Grammar.kinds(self) -> [Kind] { @names.kinds.all }
 
-internal fn Grammar.kind_number(self, name: Str) -> Size? { @names.kinds.number_of(name) }
+internal fn Grammar.kind_number(self, name: Str) -> Size? {
+  claim every number, kind in @kinds() { (result == number) == (kind.name == name) }
 
-internal fn Grammar.origin(self, rule: Size) -> read Origin { @names.origins[rule] }
+  @names.kinds.number_of(name)
+}
+
+internal fn Grammar.origin(self, rule: Size) -> read Origin {
+  proved require rule < @tables.bnf.rules.size
+
+  @names.origins[rule]
+}
 
 // The root has a node, and so does each other rule that the grammar's author named.
 internal fn Grammar.has_node(self, rule: Size) -> Bool {

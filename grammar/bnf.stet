@@ -44,6 +44,10 @@ pub fn mentions(rules: [List<Alternative>]) -> Graph {
 }
 
 pub fn rules_in(symbols: [Symbol]) -> List<Int> {
+  claim every rule in result {
+    any symbol in symbols { symbol is :rule(inner) and inner == rule }
+  }
+
   symbols.filter_map(symbol => if symbol is :rule(rule) { Int(rule) } else { none })
 }
 
@@ -69,4 +73,15 @@ pub spec fn has_symbols(grammar: Bnf, symbols: [Symbol]) -> Bool {
 
 spec fn are_below(symbols: [Symbol], kind_count: Size, rule_count: Size) -> Bool {
   every symbol in symbols { is_below(symbol, kind_count, rule_count) }
+}
+
+// Whether a list of this size has an item for each rule among these symbols.
+pub spec fn rules_are_below(symbols: [Symbol], count: Int) -> Bool {
+  every symbol in symbols {
+    if symbol is :rule(rule) { rule < count }
+  }
+}
+
+pub spec fn Defect.is_in(self, grammar: Bnf) -> Bool {
+  @rule < grammar.rules.size and if @flaw is :conflict(kind) { kind < grammar.kind_count }
 }

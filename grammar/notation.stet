@@ -23,6 +23,7 @@ type Reader {
   rules: List<List<Alternative>> = [],
   origins: List<Origin> = [],
 }
+  claim @origins.size == @rules.size
 
 // A rule's body, or a parenthesis in it, that's being read. An item is what a ?, * or + would
 // apply to.
@@ -49,12 +50,20 @@ pub fn read(text: Str, placeholders: [(Str, Str)]) -> Definition {
 
   reader.declare_rules(all_words)
   bodies = all_words[1..].split_where(word => word.meaning is :definition(_))
-  for rule, body in bodies { reader.read_body(rule, body) }
+  for rule, body in bodies {
+    invariant reader.rules.size >= bodies.size
+
+    reader.read_body(rule, body)
+  }
 
   without_unused_rules(reader)
 }
 
 fn Reader.declare_rules(edit self, all_words: [Word]) {
+  claim if succeeds {
+    @rules.size == old @rules.size + all_words.count(word => word.meaning is :definition(_))
+  }
+
   for word in all_words {
     :definition(name) = word.meaning else continue
     if @bare_names.has(name) { fail error_at(@text, word.offset, :defined_twice(name)) }
@@ -66,6 +75,10 @@ fn Reader.declare_rules(edit self, all_words: [Word]) {
 
 // This keeps its own stack of groups, so that no depth of parentheses can overflow the real one.
 fn Reader.read_body(edit self, rule: Size, body: [Word]) {
+  proved require rule < @rules.size
+
+  claim @rules.size >= old @rules.size
+
   var group = Group { offset: @origins[rule].offset }, outer_groups = List<Group>()
   for word in body {
     offset = word.offset
@@ -103,6 +116,10 @@ fn Reader.end_alternative(self, edit group: Group, offset: Size) {
 }
 
 fn Reader.close_group(edit self, rule: Size, take group: Group, closed_at: Size) -> Item {
+  proved require rule < @rules.size
+
+  claim @rules.size >= old @rules.size
+
   offset = group.offset
   if group.alternatives.is_empty() and group.items.is_empty() {
     return Item { offset, symbols: [] }
@@ -114,6 +131,10 @@ fn Reader.close_group(edit self, rule: Size, take group: Group, closed_at: Size)
 }
 
 fn Reader.repeated(edit self, rule: Size, item: Item, repetition: Repetition) -> Item {
+  proved require rule < @rules.size
+
+  claim @rules.size >= old @rules.size
+
   // A repeating helper ends with itself, and it's about to be given the next number.
   itself: List<Symbol> = if repetition is :optional { [] } else { [:rule(@rules.size)] }
   once_more = itself + item.symbols
@@ -127,6 +148,10 @@ fn Reader.add_helper(
   offset: Size,
   take choices: List<Alternative>,
 ) -> Symbol {
+  proved require rule < @rules.size
+
+  claim @rules.size >= old @rules.size
+
   helper: Symbol = :rule(@rules.size)
   @rules.push(choices)
   @origins.push(Origin { name: @origins[rule].name, offset, is_helper: true })
@@ -138,6 +163,8 @@ fn Reader.syntax_error(self, offset: Size, message: Str) -> GrammarError {
 }
 
 fn without_unused_rules(reader: Reader) -> Definition {
+  proved require reader.rules.size > 0
+
   // allow(slow-guard): there's only one start to check
   is_used = bnf.mentions(reader.rules).reached([start_rule])
   var rules = List<List<Alternative>>(), origins = List<Origin>(), new_numbers = List<Size>()
@@ -152,7 +179,9 @@ fn without_unused_rules(reader: Reader) -> Definition {
   for edit alternatives in rules {
     for edit symbols in alternatives {
       for edit symbol in symbols {
-        if symbol is :rule(rule) { symbol = :rule(new_numbers[rule]) }
+        if symbol is :rule(rule) {
+          symbol = :rule(new_numbers.get(rule) else panic("each rule that's mentioned was added"))
+        }
       }
     }
   }

@@ -1,9 +1,10 @@
 // What the parser's proofs need of a grammar's guides, and a check that they have it. The analysis
 // that makes the guides isn't proved, so each grammar's are checked once, when it's built.
-import ./bnf { Bnf, Symbol }
+import ./bnf { Bnf, Symbol, rules_are_below }
 import ./lookahead { Guide }
 
 pub fn check_guides(grammar: Bnf, guides: [Guide], max_nodes: Size) -> Bool {
+  claim never panics
   claim if result { cover(grammar, guides) and are_sound(grammar, guides) }
   claim if result { are_within(guides, max_nodes) }
 
@@ -43,6 +44,8 @@ fn check_cover(grammar: Bnf, guides: [Guide]) -> Bool {
 }
 
 fn check_length(guides: [Guide], rule: Size, alternative: Size, symbols: [Symbol]) -> Bool {
+  proved require rule < guides.size, rules_are_below(symbols, guides.size)
+
   claim if result { fits_length(guides, rule, alternative, symbols) }
 
   var length: i128 = 0
@@ -56,6 +59,8 @@ fn check_length(guides: [Guide], rule: Size, alternative: Size, symbols: [Symbol
 }
 
 fn check_size(guides: [Guide], rule: Size, alternative: Size, symbols: [Symbol]) -> Bool {
+  proved require rule < guides.size, rules_are_below(symbols, guides.size)
+
   claim if result { fits_size(guides, rule, alternative, symbols) }
 
   var size: i128 = 1, growth: Size = 0
@@ -88,6 +93,11 @@ fn check_kind(
   symbols: [Symbol],
   kind: Size,
 ) -> Bool {
+  proved require rule < guides.size, rules_are_below(symbols, guides.size)
+  proved require every guide in guides {
+    kind < guide.predicted.size and kind < guide.followers.size
+  }
+
   claim if result { fits_kind(guides, rule, alternative, symbols, kind) }
 
   guide = guides[rule]

@@ -1,5 +1,5 @@
 // A grammar together with what a parser looks up about it.
-import ./bnf { Bnf, Defect, Symbol }
+import ./bnf { Bnf, Defect, Symbol, has_symbols }
 import ./lookahead { Guide, guides_for }
 import ./soundness { are_sound, are_within, check_guides, cover, least_length, starts }
 
@@ -12,17 +12,23 @@ pub type Tables {
   claim are_within(@guides, @max_nodes)
 
 pub fn Tables.new(take grammar: Bnf, max_nodes: Size) -> Tables fails Defect {
+  claim if fails defect { defect.is_in(old grammar) }
+
   guides = guides_for(grammar, max_nodes)
   if not check_guides(grammar, guides, max_nodes) { panic("the analysis of a grammar is sound") }
   Tables { bnf: grammar, guides, max_nodes }
 }
 
 pub fn Tables.is_optional(self, symbol: Symbol) -> Bool {
+  proved require has_symbols(@bnf, [symbol])
+
   symbol is :rule(rule) and @guides[rule].length == 0
 }
 
 // Whether some text that matches these symbols starts with this kind of token.
 pub fn Tables.can_start(self, symbols: [Symbol], kind: Size) -> Bool {
+  proved require has_symbols(@bnf, symbols), kind < @bnf.kind_count
+
   claim result == starts(@guides, symbols, kind)
 
   for symbol in reverse symbols {
@@ -39,6 +45,8 @@ pub fn Tables.can_start(self, symbols: [Symbol], kind: Size) -> Bool {
 
 // Whether these symbols can match nothing at all.
 pub fn Tables.can_skip(self, symbols: [Symbol]) -> Bool {
+  proved require has_symbols(@bnf, symbols)
+
   claim result == (least_length(@guides, symbols) == 0)
 
   // A symbol that's required is usually near the top of a stack.
@@ -47,6 +55,8 @@ pub fn Tables.can_skip(self, symbols: [Symbol]) -> Bool {
 
 // Returns the alternative that the next token starts, or else the shortest.
 pub fn Tables.choose(self, rule: Size, next: Size?) -> Size {
+  proved require rule < @guides.size, if next is some(kind) { kind < @bnf.kind_count }
+
   guide = @guides[rule]
   kind = next else return guide.shortest
   guide.predicted[kind] else guide.shortest
