@@ -64,6 +64,7 @@ pub type Completer {
 pub fn Completer.new(grammar: Grammar) -> Completer {
   claim never panics except [add_counts]
   claim terminates
+  claim identical(result.grammar, grammar)
   claim result.typed == [] and result.input() == [] and not result.is_finished
 
   var reader = Parser.new(grammar.tables), tree = Builder.new(), finals = SharedList<Entry>.new()

@@ -36,6 +36,7 @@ internal fn assemble(
 
 pub fn Snapshot.node_count(self) -> Size {
   claim never panics
+  claim result == @entries().size
 
   @finals.count() + @others.size
 }
@@ -44,6 +45,7 @@ pub fn Snapshot.node_count(self) -> Size {
 // snapshot's count on.
 pub fn Snapshot.final_count(self) -> Size {
   claim never panics
+  claim result == @finals.items.size
 
   @finals.count()
 }
@@ -60,6 +62,7 @@ pub fn Snapshot.root(self) -> Node {
 
 pub fn Snapshot.node(self, id: Int) -> Node? {
   claim never panics
+  claim if result is some(node) { node.id == id } else { not 0 <= id < @entries().size }
 
   if 0 <= id < @node_count() { Node { snapshot: self, id } } else { none }
 }
@@ -88,6 +91,7 @@ pub type Node { internal readonly snapshot: read Snapshot, pub readonly id: Size
 
 pub fn Node.label(self) -> Label {
   claim never panics
+  claim (result == :final) == (@id < @snapshot.final_count())
 
   final_count = @snapshot.final_count()
   if @id < final_count { return :final }
@@ -97,6 +101,10 @@ pub fn Node.label(self) -> Label {
 // Returns a rule's name, or a token's kind.
 pub fn Node.name(self) -> Str {
   claim never panics
+  claim if @symbol() is :token(kind) { result == @snapshot.grammar.kinds().get(kind)?.name }
+  claim if @symbol() is :rule(rule) {
+    rule < @snapshot.grammar.tables.bnf.rules.size and result == @snapshot.grammar.origin(rule).name
+  }
 
   match @snapshot.entry(@id) {
     :token(kind, _) => @snapshot.grammar.kinds()[kind].name
@@ -107,6 +115,7 @@ pub fn Node.name(self) -> Str {
 // Returns a token's text, or none if this is a rule.
 pub fn Node.token_text(self) -> Str? {
   claim never panics
+  claim (result is none) == (@symbol() is :rule(_))
 
   if @snapshot.entry(@id) is :token(_, text) { text } else { none }
 }
@@ -117,7 +126,7 @@ pub fn Node.children(self) -> List<Node> {
   claim never panics
   claim terminates
   claim @are_at(result, root_ids(all[..@id], first).reversed())
-  claim every child in result { first <= start_of(all, child.id) and child.id < @id }
+  claim every child in result { @holds(child) and child.id < @id }
   claim result.sum(child => child.size()) == @size() - 1
 
   // A rule's children match it.
@@ -131,9 +140,7 @@ pub fn Node.children(self) -> List<Node> {
     invariant first <= end <= @id and is_forest(all[..end], first)
     invariant found.map(child => child.as_root()) + roots(all[..end], first)
       == roots(all[..@id], first)
-    invariant every child in found {
-      identical(child.snapshot, @snapshot) and first <= start_of(all, child.id) and child.id < @id
-    }
+    invariant every child in found { @holds(child) and child.id < @id }
 
     found.push(Node { ..self, id: end - 1 })
     end = @snapshot.first_within(end - 1)
@@ -151,6 +158,7 @@ pub fn Node.tokens(self) -> List<Node> {
   claim never panics
   claim terminates
   claim @are_at(result, token_ids(all[..@id + 1], start_of(all, @id)))
+  claim every token in result { @holds(token) and all[token.id] is :token(_, _) }
 
   var found = List<Node>()
   for id in @snapshot.first_within(@id)..@id + 1 {
@@ -175,6 +183,14 @@ spec fn Node.size(self) -> Int {
   @id + 1 - start_of(@snapshot.entries(), @id)
 }
 
+// Whether another node is at or below this one, with all of its descendants.
+spec fn Node.holds(self, other: Node) -> Bool {
+  all = @snapshot.entries()
+  identical(other.snapshot, @snapshot)
+    and start_of(all, @id) <= start_of(all, other.id)
+    and other.id <= @id
+}
+
 spec fn Node.symbol(self) -> Symbol { symbol_of(@snapshot.entries()[@id]) }
 
 spec fn Node.as_root(self) -> Root { Root { id: @id, symbol: @symbol() } }
@@ -183,7 +199,9 @@ spec fn root_ids(all: [Entry], first: Int) -> [Int] { roots(all, first).map(root
 
 // Returns the ids of the tokens from `first` on.
 internal spec fn token_ids(all: [Entry], first: Int) -> [Int] {
-  claim every id in result { 0 <= id and first <= id < all.size }
+  claim every id in result {
+    0 <= id and first <= id < all.size and all[id] is :token(_, _)
+  }
 
   id = all.size - 1
   if id < max(first, 0) { return [] }
