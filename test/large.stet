@@ -68,6 +68,14 @@ fn build_a_large_grammar() {
   confirm(completer.completion().map(token => token.text) == ["1", ")"], "it ends with 1 )")
 }
 
+// This grammar is exactly at the default limit on the nodes that one token may bring.
+fn grow_at_the_limit() {
+  empty_count = 99_996
+  var completer = Completer.new(Grammar.new(`s = ("a"` + " e".repeat(empty_count) + ")*  e = ()"))
+  for _ in 0..20 { completer.push("a", "a") }
+  confirm(completer.snapshot().final_count() == 20 * (empty_count + 1), "each e is final")
+}
+
 fn timed<E>(title: Str, run: fn() fails E) fails E {
   started = Clock.monotonic()
   run()
@@ -79,4 +87,5 @@ fn main() {
   timed("a million levels of nesting", () => nest_deeply())
   timed("a million open rules", () => recurse_on_the_right())
   timed("10,000 rules and 500 kinds of token", () => build_a_large_grammar())
+  timed("20 tokens that each bring 100,000 nodes", () => grow_at_the_limit())
 }

@@ -42,6 +42,11 @@ test "the limit is exact, and a caller can raise it" {
   expect completer.snapshot().node_count() == needed
 }
 
+test "the default limit is 100,000 nodes" {
+  expect verdict("s ={" e".repeat(99_999)}  e = ()") == "accepted"
+  expect verdict("s ={" e".repeat(100_000)}  e = ()").contains(": s can need more than")
+}
+
 fn least_limit(rules: Str) -> Int? {
   for limit in 0..20 {
     _ = Grammar.new(rules, max_nodes_per_token: limit) catch _ { continue }
