@@ -117,7 +117,6 @@ pub fn Parser.skip_empty_rules(edit self) -> List<Step> {
   while @pending.last() is some(:rule(rule)) and @tables.guides[rule].is_always_empty {
     invariant @history == old @history + steps and text_of(steps) == []
     invariant if (old self).made_no_guess() { @made_no_guess() }
-    invariant @full_size() <= (old self).full_size()
     decreases steps_left(@tables, @pending, none)
 
     proof if @made_no_guess() { empty_rule_forces_step(self, rule) }
@@ -149,12 +148,9 @@ pub fn Parser.shortest_ending(self) -> List<Step> {
 
   var trial = copy self, steps = List<Step>()
   while not trial.pending.is_empty() {
+    // The trial is this parser after these steps, so its history ends up as the whole parse.
     invariant identical(trial.tables, @tables) and trial.history == @history + steps
     invariant text_of(steps).size + trial.shortfall() == @shortfall()
-    invariant every step in steps {
-      if step is :token(kind) { kind < @tables.bnf.kind_count }
-    }
-
     invariant trial.full_size() <= @full_size()
     decreases steps_left(@tables, trial.pending, none)
 

@@ -56,7 +56,6 @@ pub fn Snapshot.root(self) -> Node {
   // It's a match of the first rule, and every other node is within it.
   claim result.id == @node_count() - 1 and @entries()[result.id] == :rule(start_rule, 0)
 
-  proof root_is_last(self)
   Node { snapshot: self, id: @node_count() - 1 }
 }
 
@@ -162,8 +161,6 @@ pub fn Node.tokens(self) -> List<Node> {
 
   var found = List<Node>()
   for id in @snapshot.first_within(@id)..@id + 1 {
-    invariant @are_at(found, token_ids(all[..id], start_of(all, @id)))
-
     if @snapshot.entry(id) is :token(_, _) { found.push(Node { ..self, id }) }
   }
 

@@ -132,8 +132,6 @@ fn Lookahead.new(grammar: Bnf, lengths: [Size], is_start_of: Graph, kind: Size) 
 
   var direct = List<Int>()
   for rule, alternatives in grammar.rules {
-    invariant every earlier in direct { 0 <= earlier < rule }
-
     if alternatives.any(symbols => leading(symbols, lengths).has(:token(kind))) {
       direct.push(rule)
     }

@@ -50,11 +50,7 @@ pub fn read(text: Str, placeholders: [(Str, Str)]) -> Definition {
 
   reader.declare_rules(all_words)
   bodies = all_words[1..].split_where(word => word.meaning is :definition(_))
-  for rule, body in bodies {
-    invariant reader.rules.size >= bodies.size
-
-    reader.read_body(rule, body)
-  }
+  for rule, body in bodies { reader.read_body(rule, body) }
 
   without_unused_rules(reader)
 }

@@ -17,8 +17,6 @@ pub fn measure_trees(grammar: Bnf, edit guides: [Guide], starts_with: Graph, max
   }))
 
   for rule in inner_first(shortest_uses) {
-    invariant every at, guide in guides { guide.shortest < grammar.rules[at].size }
-
     size = size_with(guides, grammar.rules[rule][guides[rule].shortest])
     if size > max_nodes { fail Defect { rule, flaw: :too_large(max_nodes) } }
     guides[rule].size = Size(size)

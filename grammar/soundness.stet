@@ -15,8 +15,6 @@ pub fn check_guides(grammar: Bnf, guides: [Guide], max_nodes: Size) -> Bool {
       if not check_length(guides, rule, alternative, symbols) { return false }
       if not check_size(guides, rule, alternative, symbols) { return false }
       for kind in 0..grammar.kind_count {
-        invariant every done in 0..kind { fits_kind(guides, rule, alternative, symbols, done) }
-
         if not check_kind(guides, rule, alternative, symbols, kind) { return false }
       }
     }
@@ -65,6 +63,7 @@ fn check_size(guides: [Guide], rule: Size, alternative: Size, symbols: [Symbol])
 
   var size: i128 = 1, growth: Size = 0
   for at, symbol in symbols {
+    // The loop works out the two amounts that `fits_size` speaks of.
     invariant size == 1 + tree_size(guides, symbols[..at])
     invariant growth == most_growth(guides, symbols[..at])
 

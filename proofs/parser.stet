@@ -77,10 +77,7 @@ proof fn starts_if_possible(parser: Parser, kind: Size) {
     == starts(parser.tables.guides, parser.pending, kind)
 
   before_token(parser, kind)
-  if starts(parser.tables.guides, parser.pending, kind) {
-    planned_parse_is_valid(parser, kind)
-    prove completes(parser.tables.bnf, parser.planned_parse(kind).steps, parser.input() + [kind])
-  }
+  if starts(parser.tables.guides, parser.pending, kind) { planned_parse_is_valid(parser, kind) }
 }
 
 // The parse that the parser would make if it got the next token, if there is one, and then ended.
@@ -126,7 +123,6 @@ proof fn plan_works(tables: Tables, stack: [Symbol], next: Size?) {
     step = next_step(tables, stack, next)
     next_step_is_progress(tables, stack, next)
     plan_works(tables, after(tables.bnf, stack, step), still_wanted(next, step))
-    text_of_first(steps)
   }
 }
 
@@ -188,7 +184,6 @@ proof fn first_step_is_predicted(parser: Parser, rest: [Step], kind: Size, step:
   claim rest.first() == step
 
   if rest.first() is some(:expand(rule, alternative)) {
-    text_of_first(rest)
     first_token_starts(parser.tables, after(grammar, stack, rest[0]), rest[1..], kind)
     starts_joined(guides, stack[..stack.size - 1], grammar.rules[rule][alternative], kind)
 

@@ -8,14 +8,6 @@ proof fn each_is_node(rules: Grammar, all: [Entry], id: Size) {
   if id < all.size - 1 { each_is_node(rules, all[..all.size - 1], id) }
 }
 
-proof fn root_is_last(snapshot: Snapshot) {
-  spec all = snapshot.entries()
-  claim all.last() == :rule(start_rule, 0)
-
-  prove roots(all, 0).size == 1
-  prove roots(all[..start_of(all, all.size - 1)], 0).size == 0
-}
-
 // The ids lead to the tokens, and those of the first `count` entries come first.
 internal proof fn ids_lead_to_tokens(rules: Grammar, all: [Entry], count: Int) {
   require 0 <= count <= all.size
@@ -30,8 +22,6 @@ internal proof fn ids_lead_to_tokens(rules: Grammar, all: [Entry], count: Int) {
   if all.last() is some(entry) {
     earlier = all[..all.size - 1]
     ids_lead_to_tokens(rules, earlier, min(count, earlier.size))
-    prove tokens == tokens_in(rules, earlier) + token_in(rules, entry)
-    prove tokens == tokens_in(rules, all[..count]) + tokens_in(rules, all[count..])
   }
 }
 

@@ -114,8 +114,6 @@ fn Builder.end_rules(edit self, grammar: Grammar, edit ended: List<Entry>) {
 
   while @open_rules.last() is some(open) and open.remaining == 0 {
     invariant @fits(grammar, []) and @pending == old @pending
-    invariant @node_count() == (old self).node_count()
-    invariant (old ended).is_prefix_of(ended) and @entries == old @entries + ended[old ended.size..]
     invariant tokens_in(grammar, ended) == tokens_in(grammar, old ended)
 
     _ = @open_rules.pop()
@@ -129,7 +127,6 @@ fn Builder.put_out(edit self, grammar: Grammar, take entry: Entry, edit ended: L
   claim @fits(grammar, []) and @pending == old @pending and @open_rules == old @open_rules
   claim @entries == old @entries + [old entry] and ended == old ended + [old entry]
 
-  proof entry_fits(self, grammar, entry)
   @entries = proof_only(@entries + [entry])
   @entry_count = add_counts(@entry_count, 1)
   ended.push(entry)

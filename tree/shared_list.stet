@@ -53,9 +53,5 @@ pub fn SharedList.append(edit self, take more: List<T>) {
 
   claim identical(@items, old @items + old more)
 
-  for at, item in take more {
-    invariant identical(@items, old @items + (old more)[..at])
-
-    @push(item)
-  }
+  for item in take more { @push(item) }
 }

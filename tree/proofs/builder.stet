@@ -39,19 +39,6 @@ spec fn Builder.can_put_out(self, grammar: Grammar, entry: Entry) -> Bool {
     and all_fit(grammar, @open_rules, @pending, [symbol_of(entry)], @entries[..start])
 }
 
-proof fn entry_fits(builder: Builder, grammar: Grammar, entry: Entry) {
-  require builder.can_put_out(grammar, entry)
-
-  spec longer = builder.entries + [entry]
-  claim are_nodes(grammar, longer)
-    and all_fit(grammar, builder.open_rules, builder.pending, [], longer)
-
-  earlier = builder.entries[..start_of(longer, builder.entries.size)]
-  first = builder.open_rules.last()?.first else 0
-  prove longer[..earlier.size] == earlier
-  prove root_symbols(longer, first) == [symbol_of(entry)] + root_symbols(earlier, first)
-}
-
 proof fn helper_fits(builder: Builder, grammar: Grammar, helper: Size, alternative: Size) {
   require has_alternative(grammar.tables.bnf, helper, alternative) and not grammar.has_node(helper)
   require builder.fits(grammar, [:rule(helper)])
