@@ -52,13 +52,15 @@ pub type Completer {
   internal readonly typed: ProofOnly<List<Token>> = proof_only([]),
 }
   claim identical(@parser.tables, @grammar.tables) and @parser.made_no_guess()
+  claim if @is_finished { is_valid(@grammar.tables.bnf, @parser.input()) }
+  // The tree keeps up with the parser, and its final nodes have just the tokens that were typed.
   claim @builder.is_ready(@grammar) and @builder.entries == @finals.items
   claim @builder.pending == if @is_finished { [] } else { @parser.pending[..] }
   claim tokens_in(@grammar, @finals.items) == @typed and @typed.size == @parser.input().size
+  // Each step makes at most one node, and the grammar limits the steps for each token.
   claim @builder.node_count()
     <= if @is_finished { @parser.full_size() } else { @parser.history.size }
   claim @parser.full_size() <= (@typed.size + 1) * @grammar.tables.max_nodes
-  claim if @is_finished { is_valid(@grammar.tables.bnf, @parser.input()) }
   claim every method { @continues(old self) }
 
 pub fn Completer.new(grammar: Grammar) -> Completer {
@@ -157,6 +159,7 @@ pub fn Completer.completion(self) -> List<Token> {
     if @is_completed_by(other) { text_of(other.steps).size >= @input().size + result.size }
   }
 
+  // A snapshot uses the same ending.
   claim result == @placeholders(text_of(@parser.shortest_ending()))
 
   steps = @parser.shortest_ending()

@@ -11,15 +11,14 @@ pub fn shows_input_then_completion(completer: Completer) -> ProofOnly<Bool> {
   tokens = now.root().tokens()
   completion = completer.completion()
   spec whole = completer.typed + completion
+  spec is_each_shown = every i in 0..min(tokens.size, whole.size) {
+    tokens[i].name() == whole[i].kind
+      and tokens[i].token_text() == whole[i].text
+      and tokens[i].label() == if i < completer.typed.size { :final } else { :invented }
+  }
+
   proof ids_lead_to_tokens(now.grammar, now.entries(), now.final_count())
-  proof_only(
-    tokens.size == whole.size and every i,
-    token in tokens {
-      token.name() == whole[i].kind
-        and token.token_text() == whole[i].text
-        and token.label() == if i < completer.typed.size { :final } else { :invented }
-    },
-  )
+  proof_only(tokens.size == whole.size and is_each_shown)
 }
 
 // All that's below a final node is final, and all that's below an invented node is invented. So no

@@ -4,8 +4,8 @@ part proofs/snapshot
 import ./grammar { Grammar }
 import ./grammar/bnf { Symbol, start_rule }
 import ./tree/entries {
-  Entry, are_nodes, is_forest, is_node, is_parse_tree, matches, roots, Root, root_symbols,
-  symbol_of, start_of, token_in, tokens_in,
+  Entry, Root, are_nodes, is_forest, is_node, is_parse_tree, matches, root_symbols, roots, start_of,
+  symbol_of, token_in, tokens_in,
 }
 import ./tree/shared_list { SharedList }
 
