@@ -18,7 +18,7 @@
 6. A snapshot is the whole parse tree of my input and its completion, and nothing that I typed is
    labeled invented.
 7. A grammar for which these can't hold is refused when I give it, and not halfway through my input.
-   So my tree has at most `max_nodes_per_token` nodes for each token, and as many again to start with.
+   So after n tokens, my tree has at most n + 1 times `max_nodes_per_token` nodes.
 
 ## Other rules
 - Quotes are only a way to spell a kind's name, so `"string"` and `string` are the same kind.

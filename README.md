@@ -90,23 +90,47 @@ itself leaves a growing node for every item. No call recurses, so input can be n
 
 ## What's proved
 
-For every grammar that's accepted, and every call that returns:
+For every grammar that's accepted:
 
 - The input followed by `completion()` parses, and no completion has fewer tokens.
-- `push` only refuses a token if no valid text could have it next, or the input was finished. A token
-  that it accepts joins the input, so by the line above some valid text does have it next.
-- A `push` or a `finish` that fails changes nothing. `finish` succeeds exactly when `is_complete()`.
-- A node labeled final keeps its label, name and text in every later snapshot, and the same nodes are
-  stored below it.
+- `push` accepts a token exactly when some valid text has it next and the input isn't finished, and
+  `expected()` lists exactly those kinds.
+- `is_complete()` is true, and `finish` succeeds, exactly when the input is a valid text.
+- A `push` or a `finish` that fails changes nothing.
+- A snapshot is a parse tree: its root is the first rule, and each rule's `children()` match that
+  rule. The root's `tokens()` have the kinds and texts that were pushed, and then `completion()`'s.
+- Each token that was pushed is final, and so is each node with a lower id. Each token of the
+  completion is invented. All that's below a final node is final, and all that's below an invented
+  node is invented, so no invented node holds anything that was typed. After `finish`, every node is
+  final.
+- A final node has the same label, name, text, `children()` and `tokens()` in every later snapshot.
+- After n tokens, a snapshot has at most n + 1 times `max_nodes_per_token` nodes.
+- Every call on a `Completer`, a `Snapshot` or a `Node` ends, and so does printing a node. None of
+  them panics, unless memory runs out or a count of nodes or symbols passes 2^56.
 
-The first two are about kinds of token, and the plain numbered rules that a grammar's text is turned
-into. They rely on tables that are checked at run time, each time that a grammar is built. The check
-is proved, but working out the tables isn't.
+`Grammar.new` is proved to end too, and no index in the package's own code can be out of range.
 
-These are only tested, mostly against slow models on random grammars:
+### Where the proofs stop
 
-- Reading a grammar's text and numbering its names, and which grammars are accepted.
-- That a snapshot is the parse tree of the input and its completion, with the texts that were pushed,
-  and that each node has the right label.
-- What `expected` and `is_complete` return, and how `children` and `tokens` list the stored nodes.
-- That every call returns, without a panic.
+They start from the plain numbered rules that a grammar's text is turned into, with their names and
+placeholders. So "valid" means valid by those rules.
+
+They rely on tables that are checked at run time, each time that a grammar is built. Tables that pass
+are proved to be right, but working them out isn't proved. A bug there would make `Grammar.new`
+panic or refuse a good grammar. It has six other calls of `panic`, which only a bug should reach, and
+it uses the libraries `graph` and `scan`, whose panics aren't ruled out.
+
+`stet add` counts a package's panics and loops without proving its claims, so it still lists some
+that are ruled out above. `stet prove deps` proves the claims in your own project.
+
+### What's only tested
+
+Most of these are compared with slow models on random grammars.
+
+- Reading a grammar's text, numbering its names, and telling its rules from its groups.
+- Which grammars are accepted, and that `Grammar.new` doesn't panic. That a grammar within
+  `max_nodes_per_token` isn't refused as too large is tested at the limit by examples.
+- That a rule's node is final as soon as no token could go inside it, and that a growing node has
+  some of the input.
+- Which of two equally short completions is given.
+- Which `Refusal` or `GrammarError` is given, and the text of those and of a printed node.
