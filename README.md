@@ -115,8 +115,8 @@ For every grammar that's accepted:
 They start from the plain numbered rules that a grammar's text is turned into, with their names and
 placeholders. So "valid" means valid by those rules.
 
-They rely on tables that are checked at run time, each time that a grammar is built. Tables that pass
-are proved to be right, but working them out isn't proved. A bug there would make `Grammar.new`
+They rely on tables that are checked at run time, each time that a grammar is built. The proofs hold
+for any that pass, but working them out isn't proved. A bug there would make `Grammar.new`
 panic or refuse a good grammar. It has six other calls of `panic`, which only a bug should reach, and
 it uses the libraries `graph` and `scan`, whose panics aren't ruled out.
 
@@ -125,7 +125,7 @@ that are ruled out above. `stet prove deps` proves the claims in your own projec
 
 ### What's only tested
 
-Most of these are compared with slow models on random grammars.
+The first three are compared with slow models on random grammars.
 
 - Reading a grammar's text, numbering its names, and telling its rules from its groups.
 - Which grammars are accepted, and that `Grammar.new` doesn't panic. That a grammar within
