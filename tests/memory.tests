@@ -1,0 +1,15 @@
+// Memory stays in proportion to what the caller gives. A test fails if it goes over its limit.
+import completer { Grammar }
+import tasks
+
+fn is_accepted_within(bytes: Int, rules: Str) -> Bool {
+  tasks.isolated(limits: tasks.Limits { memory: bytes }, () => {
+    _ = Grammar.new(rules) catch _ { return false }
+    true
+  })
+}
+
+test "a + inside many others doesn't fill the memory" {
+  expect is_accepted_within(32 << 20, "s = " + `("a" `.repeat(4000) + ` "b")+`.repeat(4000))
+  expect not is_accepted_within(32 << 20, `s = "a"` + "+".repeat(8000))
+}
