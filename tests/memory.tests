@@ -13,3 +13,10 @@ test "a + inside many others doesn't fill the memory" {
   expect is_accepted_within(32 << 20, "s = " + `("a" `.repeat(4000) + ` "b")+`.repeat(4000))
   expect not is_accepted_within(32 << 20, `s = "a"` + "+".repeat(8000))
 }
+
+test "a grammar takes memory in proportion to its text, however it's nested" {
+  opening = each("(", `("a" `, `("a" | "b" `, `"a"? "b" (`)
+  closing = each(")", ` "c")`) + each("", "?", "*", "+", "++")
+  rules = "s = " + opening.repeat(2000) + `"x"` + closing.repeat(2000)
+  expect is_accepted_within(1000 * rules.size, rules) succeeds
+}
