@@ -59,8 +59,9 @@ equally short, a completion uses the first.
 A few rules can describe a tree that no memory could hold, even for a short text, as `r0 = r1 r1`,
 `r1 = r2 r2` and so on do. So a grammar is also refused if a rule's tree can have more than 100,000
 nodes while it holds at most one token of the input. Here each use of a `?`, `*`, `+` or a choice in
-parentheses counts as a node too. To change that limit, pass `max_nodes_per_token` to `Grammar.new`.
-Every token may add that many, so if strangers write your grammars, lower it and limit the input.
+parentheses counts as a node too, and so does each item that a `*` or a `+` repeats. To change that
+limit, pass `max_nodes_per_token` to `Grammar.new`. Every token may add that many, so if strangers
+write your grammars, lower it and limit the input.
 
 ## Calls
 

@@ -135,7 +135,15 @@ fn Reader.repeated(edit self, rule: Size, item: Item, repetition: Repetition) ->
   itself: List<Symbol> = if repetition is :optional { [] } else { [:rule(@rules.size)] }
   once_more = itself + item.symbols
   helper = @add_helper(rule, item.offset, [once_more, []])
-  Item { ..item, symbols: if repetition is :one_or_more { once_more } else { [helper] } }
+
+  // A + has its item twice. The first gets a helper too, or each + around it would copy it again.
+  whole = if repetition is :one_or_more {
+    @add_helper(rule, item.offset, [once_more])
+  } else {
+    helper
+  }
+
+  Item { ..item, symbols: [whole] }
 }
 
 fn Reader.add_helper(

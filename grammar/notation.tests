@@ -31,7 +31,7 @@ test "groups and repetitions become helpers" {
   expect plain(`a = "1" ("2" | "3")`) == "a = <1> a1; a1 = <2> | <3>"
   expect plain(`a = "1" "2"?`) == "a = <1> a1; a1 = <2> | ()"
   expect plain(`a = ("1" "2")*`) == "a = a1; a1 = <1> <2> a1 | ()"
-  expect plain(`a = ("1" "2")+`) == "a = <1> <2> a1; a1 = <1> <2> a1 | ()"
+  expect plain(`a = ("1" "2")+`) == "a = a2; a1 = <1> <2> a1 | (); a2 = <1> <2> a1"
 }
 
 test "unused rules are dropped, but their names are still checked" {

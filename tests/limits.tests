@@ -60,6 +60,7 @@ test least_limit {
   `s = ()`                          => 1
   `s = "a" | "b" "c"`               => 3
   `s = "a"*`                        => 4
+  `s = "a"+ "b"`                    => 5
   `s = "(" s ")" | ()`              => 4
   `s = t u  t = "a" "a" | ()  u = "b" "b" "b" | ()` => 6
   `s = "a" e e e | "b" "b"  e = ()` => 5
