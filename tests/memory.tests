@@ -20,3 +20,7 @@ test "a grammar takes memory in proportion to its text, however it's nested" {
   rules = "s = " + opening.repeat(2000) + `"x"` + closing.repeat(2000)
   expect is_accepted_within(1000 * rules.size, rules) succeeds
 }
+
+test "a long name on a rule with many options doesn't fill the memory" {
+  expect is_accepted_within(32 << 20, "s".repeat(100_000) + " =" + ` "a"? "b"`.repeat(10_000))
+}
