@@ -1,4 +1,5 @@
 // Memory stays in proportion to what the caller gives. A test fails if it goes over its limit.
+import arrays
 import completer { Grammar }
 import tasks
 
@@ -23,4 +24,26 @@ test "a grammar takes memory in proportion to its text, however it's nested" {
 
 test "a long name on a rule with many options doesn't fill the memory" {
   expect is_accepted_within(32 << 20, "s".repeat(100_000) + " =" + ` "a"? "b"`.repeat(10_000))
+}
+
+// Each of the words that a grammar's author chooses.
+type Word = rule_name | kind_name | placeholder | quote
+
+// Returns a short name for the word, or 10 KB if it's the long one.
+fn Word.spelled(self, long: Word) -> Text {
+  @name.pad_end(if self == long { 10_000 } else { 0 }, '_')
+}
+
+// Each word is written once or twice, and is used thousands of times in the rules or in the tree.
+fn with_long_word(long: Word) -> Grammar {
+  [rule, kind, placeholder, quote] = arrays.map(Word.all, word => word.spelled(long))
+  rules = "s = {rule}  {rule} ={` (pair | "a"+ "b"? "c")`.repeat(2000)}  pair = {kind} \"{quote}\""
+  Grammar.new(rules, [(kind, placeholder)])
+}
+
+test "a long word isn't copied for each of its uses" {
+  long = each(Word.all)
+  expect tasks.isolated(limits: tasks.Limits { memory: 12 << 20 }, () => {
+    _ = with_long_word(long)
+  }) succeeds
 }
