@@ -37,13 +37,14 @@ fn explain(defect: Defect, definition: Definition, rules: Str) -> GrammarError {
   proved require defect.is_in(definition.bnf)
 
   origin = definition.origins[defect.rule]
+  name = origin.name.value
   error_at(rules, origin.offset, match defect.flaw {
-    :endless => :endless(origin.name)
-    :too_long => :too_long(origin.name)
-    :too_large(limit) => :too_large(origin.name, limit)
-    :left_recursive => :left_recursive(origin.name)
-    :ambiguous_empty => :ambiguous_empty(origin.name)
-    :conflict(kind) => :conflict(origin.name, definition.kinds.all[kind].name)
+    :endless => :endless(name)
+    :too_long => :too_long(name)
+    :too_large(limit) => :too_large(name, limit)
+    :left_recursive => :left_recursive(name)
+    :ambiguous_empty => :ambiguous_empty(name)
+    :conflict(kind) => :conflict(name, definition.kinds.all[kind].name)
   })
 }
 

@@ -102,12 +102,13 @@ pub fn Node.name(self) -> Str {
   claim never panics
   claim if @symbol() is :token(kind) { result == @snapshot.grammar.kinds().get(kind)?.name }
   claim if @symbol() is :rule(rule) {
-    rule < @snapshot.grammar.tables.bnf.rules.size and result == @snapshot.grammar.origin(rule).name
+    rule < @snapshot.grammar.tables.bnf.rules.size
+      and result == @snapshot.grammar.origin(rule).name.value
   }
 
   match @snapshot.entry(@id) {
     :token(kind, _) => @snapshot.grammar.kinds()[kind].name
-    :rule(rule, _) => @snapshot.grammar.origin(rule).name
+    :rule(rule, _) => @snapshot.grammar.origin(rule).name.value
   }
 }
 

@@ -5,8 +5,8 @@ import ./errors { GrammarError, error_at }
 import ./kinds { Kinds }
 import ./words { Repetition, Word }
 
-// Where a rule was written. A helper has the name of the rule that it's part of.
-pub data Origin { name: Text, offset: Size, is_helper: Bool }
+// Where a rule was written. A helper shares the name of the rule that it's part of.
+pub data Origin { name: Frozen<Text>, offset: Size, is_helper: Bool }
 
 // `kinds` and `origins` are indexed by the numbers that `bnf` uses.
 pub type Definition {
@@ -65,7 +65,7 @@ fn Reader.declare_rules(edit self, all_words: [Word]) {
     if @bare_names.has(name) { fail error_at(@text, word.offset, :defined_twice(name)) }
     @bare_names[name] = :rule(@rules.size)
     @rules.push([])
-    @origins.push(Origin { name, offset: word.offset, is_helper: false })
+    @origins.push(Origin { name: Frozen.of(name), offset: word.offset, is_helper: false })
   }
 }
 

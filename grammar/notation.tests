@@ -20,7 +20,7 @@ fn name_of(definition: Definition, symbol: Symbol) -> Text {
     :token(kind) => "<{definition.kinds.all[kind].name}>"
     :rule(rule) => {
       origin = definition.origins[rule]
-      if origin.is_helper { "{origin.name}{rule}" } else { origin.name }
+      if origin.is_helper { "{origin.name.value}{rule}" } else { origin.name.value }
     }
   }
 }
