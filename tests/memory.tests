@@ -1,6 +1,6 @@
 // Memory stays in proportion to what the caller gives. A test fails if it goes over its limit.
 import arrays
-import completer { Grammar }
+import completer { Completer, Grammar, Snapshot }
 import tasks
 
 fn is_accepted_within(bytes: Int, rules: Str) -> Bool {
@@ -24,6 +24,30 @@ test "a grammar takes memory in proportion to its text, however it's nested" {
 
 test "a long name on a rule with many options doesn't fill the memory" {
   expect is_accepted_within(32 << 20, "s".repeat(100_000) + " =" + ` "a"? "b"`.repeat(10_000))
+}
+
+test "a long quote that's invented many times doesn't fill the memory" {
+  rules = `s = "a"` + " t".repeat(20_000) + "  t = \"{"x".repeat(100_000)}\""
+  count = tasks.isolated(limits: tasks.Limits { memory: 32 << 20 }, () => {
+    Completer.new(Grammar.new(rules)).snapshot().node_count()
+  })
+
+  expect count == 40_002
+}
+
+test "copies that are kept for undo don't each have a long token's text" {
+  count = tasks.isolated(limits: tasks.Limits { memory: 32 << 20 }, () => {
+    var completer = Completer.new(Grammar.new(`s = "a"*`)), past = List<Completer>()
+    completer.push("a", "x".repeat(5_000_000))
+    for _ in 0..250 {
+      past.push(completer)
+      completer.push("a", "a")
+    }
+
+    past.size
+  })
+
+  expect count == 250
 }
 
 // Each of the words that a grammar's author chooses.
