@@ -50,24 +50,31 @@ test "copies that are kept for undo don't each have a long token's text" {
   expect count == 250
 }
 
-// Each of the words that a grammar's author chooses.
-type Word = rule_name | kind_name | placeholder | quote
+// Each sort of text that a caller chooses.
+type Word = rule_name | kind_name | placeholder | quote | typed
 
-// Returns a short name for the word, or 10 KB if it's the long one.
+// Returns a short text for the word, or 10 KB if it's the long one.
 fn Word.spelled(self, long: Word) -> Text {
   @name.pad_end(if self == long { 10_000 } else { 0 }, '_')
 }
 
-// Each word is written once or twice, and is used thousands of times in the rules or in the tree.
-fn with_long_word(long: Word) -> Grammar {
-  [rule, kind, placeholder, quote] = arrays.map(Word.all, word => word.spelled(long))
-  rules = "s = {rule}  {rule} ={` (pair | "a"+ "b"? "c")`.repeat(2000)}  pair = {kind} \"{quote}\""
-  Grammar.new(rules, [(kind, placeholder)])
+// Uses each word thousands of times: in the rules, in a tree, or in the states that are kept.
+fn history_with(long: Word) -> List<(Completer, Snapshot)> {
+  [rule, kind, placeholder, quote, typed] = arrays.map(Word.all, word => word.spelled(long))
+  body = ` (pair | "a"+ "b"? "c")`.repeat(2000)
+  rules = "s = {kind}* (\"go\" {rule})?  {rule} ={body}  pair = {kind} \"{quote}\""
+  var completer = Completer.new(Grammar.new(rules, [(kind, placeholder)]))
+  var history = List<(Completer, Snapshot)>()
+  for position in 0..=60 {
+    completer.push(if position < 60 { kind } else { "go" }, typed)
+    history.push((completer, completer.snapshot()))
+  }
+
+  history
 }
 
 test "a long word isn't copied for each of its uses" {
   long = each(Word.all)
-  expect tasks.isolated(limits: tasks.Limits { memory: 12 << 20 }, () => {
-    _ = with_long_word(long)
-  }) succeeds
+  limits = tasks.Limits { memory: 12 << 20 }
+  expect tasks.isolated(limits, () => history_with(long).size) == 61
 }
