@@ -169,7 +169,7 @@ pub fn Completer.completion(self) -> List<Token> {
 
     :token(number) = step else continue
     kind = @grammar.kinds()[number]
-    tokens.push(Token { kind: kind.name, text: kind.placeholder })
+    tokens.push(Token { kind: kind.name, text: kind.placeholder.value })
   }
 
   // This is the parse that the first claim speaks of.

@@ -117,7 +117,7 @@ pub fn Node.token_text(self) -> Str? {
   claim never panics
   claim (result is none) == (@symbol() is :rule(_))
 
-  if @snapshot.entry(@id) is :token(_, text) { text } else { none }
+  if @snapshot.entry(@id) is :token(_, text) { text.value } else { none }
 }
 
 pub fn Node.children(self) -> List<Node> {

@@ -1,6 +1,6 @@
 // The kinds of token in a grammar, which are numbered in the order that they were added.
 
-pub data Kind { name: Text, placeholder: Text }
+pub data Kind { name: Text, placeholder: Frozen<Text> }
 pub data Token { kind: Text, text: Text }
 
 pub type Kinds { pub readonly all: List<Kind> = [], numbers: Map<Text, Size> = Map() }
@@ -20,7 +20,7 @@ pub fn Kinds.number_of(self, name: Str) -> Size? {
 pub fn Kinds.add(edit self, name: Str, placeholder: Str) -> Size {
   if @number_of(name) is some(known) { return known }
   number = @all.size
-  @all.push(Kind { name, placeholder })
+  @all.push(Kind { name, placeholder: Frozen.of(placeholder) })
   @numbers[name] = number
   number
 }

@@ -60,8 +60,10 @@ pub fn Builder.follow(
 
     @take_symbol(grammar)
     match step {
-      :token(kind) =>
-        @put_out(grammar, :token(kind, typed else grammar.kinds()[kind].placeholder), edit ended)
+      :token(kind) => {
+        text = typed.map(given => Frozen.of(Text(given))) else grammar.kinds()[kind].placeholder
+        @put_out(grammar, :token(kind, text), edit ended)
+      }
       :expand(rule, alternative) => @begin(grammar, rule, alternative)
     }
 

@@ -5,8 +5,10 @@ import ../grammar/bnf { Symbol, has_alternative, start_rule }
 import ../grammar/kinds { Token }
 
 // A token has its kind and its text. A rule has its number, and the position of its first
-// descendant, which is its own position if it has none.
-pub type Entry = token(Size, Text) | rule(Size, Size)
+// descendant, which is its own position if it has none. A text can be of any length, so it's
+// shared: a placeholder may be in a tree many times, and each snapshot or copy duplicates the
+// latest entries.
+pub type Entry = token(Size, Frozen<Text>) | rule(Size, Size)
 
 // Whether the entries are one tree, whose root is the first rule.
 pub spec fn is_parse_tree(grammar: Grammar, entries: [Entry]) -> Bool {
@@ -67,7 +69,7 @@ pub spec fn tokens_in(grammar: Grammar, entries: [Entry]) -> [Token] {
 }
 
 pub spec fn token_in(grammar: Grammar, entry: Entry) -> [Token] {
-  if entry is :token(kind, text) { [token_of(grammar, kind, text)] } else { [] }
+  if entry is :token(kind, text) { [token_of(grammar, kind, text.value)] } else { [] }
 }
 
 // Returns a token of each of these kinds, with the typed text or else its placeholder.
@@ -77,7 +79,7 @@ pub spec fn spelled(grammar: Grammar, numbers: [Size], typed: Str?) -> [Token] {
 
 spec fn token_of(grammar: Grammar, number: Size, typed: Str?) -> Token {
   kind = grammar.kinds().get(number) else return Token { kind: "", text: "" }
-  Token { kind: kind.name, text: typed else kind.placeholder }
+  Token { kind: kind.name, text: typed else kind.placeholder.value }
 }
 
 // Whether this rule has a node, and one of its alternatives turns into these symbols when helpers
