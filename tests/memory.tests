@@ -78,3 +78,22 @@ test "a long word isn't copied for each of its uses" {
   limits = tasks.Limits { memory: 12 << 20 }
   expect tasks.isolated(limits, () => history_with(long).size) == 61
 }
+
+// Each token of this grammar makes 256 nodes final, so a test soon has a large tree.
+fn bulky() -> Completer {
+  Completer.new(Grammar.new(`s = ("a"` + " e".repeat(255) + ")*  e = ()"))
+}
+
+test "keeping every snapshot of a long input doesn't fill the memory" {
+  count = tasks.isolated(limits: tasks.Limits { memory: 128 << 20 }, () => {
+    var completer = bulky(), shown = List<Snapshot>()
+    for _ in 0..6000 {
+      completer.push("a", "a")
+      shown.push(completer.snapshot())
+    }
+
+    shown.last()?.final_count()
+  })
+
+  expect count == 6000 * 256
+}
