@@ -97,3 +97,21 @@ test "keeping every snapshot of a long input doesn't fill the memory" {
 
   expect count == 6000 * 256
 }
+
+test "a push, a copy and a snapshot take little memory, however much is final" {
+  var start = bulky()
+  for _ in 0..each(0, 100, 1000, 10_000) { start.push("a", "a") }
+
+  // Whatever a call duplicates is kept, so it counts toward the limit.
+  count = tasks.isolated(limits: tasks.Limits { memory: 300 * (32 << 10) }, () => {
+    var completer = copy start, history = List<(Completer, Snapshot)>()
+    for _ in 0..300 {
+      completer.push("a", "a")
+      history.push((completer, completer.snapshot()))
+    }
+
+    history.size
+  })
+
+  expect count == 300
+}
