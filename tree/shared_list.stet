@@ -1,36 +1,59 @@
 // A list that only grows, and whose copies share nearly all of their items. It lets each snapshot
 // own every final node without copying them all.
 
-// A copy duplicates up to this many items. While it's alive, the original also has to duplicate its
-// list of chunks when it next fills one, so smaller isn't always faster.
+// Items are frozen a chunk at a time, and chunks a block at a time. A copy duplicates at most one
+// chunk's worth of items. While it's alive, the original has to duplicate a list to add to it, so
+// the list that grows without limit is that of the blocks, which is short and seldom added to.
 const chunk_size = 256
+const chunks_per_block = 256
+const block_size = chunk_size * chunks_per_block
 
+type Chunk<T: Owned> = Frozen<List<T>>
+type Block<T: Owned> = Frozen<List<Chunk<T>>>
+
+// The items are those of the blocks, then those of the chunks, and then the tail.
 pub type SharedList<T: Owned + Copy> {
-  chunks: Frozen<List<Frozen<List<T>>>>,
+  blocks: Frozen<List<Block<T>>>,
+  chunks: Block<T>,
   tail: List<T>,
   pub readonly items: ProofOnly<List<T>> = proof_only([]),
 }
-  claim @tail.size <= chunk_size and every chunk in @chunks { chunk.size == chunk_size }
-  claim @items.size == @chunks.size * chunk_size + @tail.size and @items.size <= 1 << 56
-  claim every i in 0..@chunks.size * chunk_size {
-    identical(@items[i], @chunks[i / chunk_size][i % chunk_size])
+  claim every block in @blocks {
+    block.size == chunks_per_block and every chunk in block { chunk.size == chunk_size }
   }
-  claim identical(@items[@chunks.size * chunk_size..], @tail)
+  claim @chunks.size <= chunks_per_block and every chunk in @chunks { chunk.size == chunk_size }
+  claim @tail.size <= chunk_size and @items.size <= 1 << 56
+  claim @items.size == @blocks.size * block_size + @chunks.size * chunk_size + @tail.size
+  claim every i in 0..@blocks.size * block_size {
+    identical(@items[i], @blocks[i / block_size][i % block_size / chunk_size][i % chunk_size])
+  }
+  claim every i in @blocks.size * block_size..@items.size - @tail.size {
+    identical(@items[i], @chunks[i % block_size / chunk_size][i % chunk_size])
+  }
+  claim identical(@items[@items.size - @tail.size..], @tail)
 
-pub fn SharedList.new() -> SharedList<T> { SharedList { chunks: Frozen.of([]), tail: [] } }
+pub fn SharedList.new() -> SharedList<T> {
+  SharedList { blocks: Frozen.of([]), chunks: Frozen.of([]), tail: [] }
+}
 
-pub fn SharedList.count(self) -> Size { @chunks.size * chunk_size + @tail.size }
+pub fn SharedList.count(self) -> Size {
+  @blocks.size * block_size + @chunks.size * chunk_size + @tail.size
+}
 
 pub fn SharedList.at(self, index: Size) -> read T {
   proved require index < @items.size
 
   claim identical(result, @items[index])
 
-  chunk = index / chunk_size
-  if chunk < @chunks.size {
-    @chunks[chunk][index % chunk_size]
+  tail_start = @count() - @tail.size
+  if index >= tail_start { return @tail[index - tail_start] }
+
+  block = index / block_size
+  chunk = index % block_size / chunk_size
+  if block < @blocks.size {
+    @blocks[block][chunk][index % chunk_size]
   } else {
-    @tail[index - @chunks.size * chunk_size]
+    @chunks[chunk][index % chunk_size]
   }
 }
 
@@ -38,6 +61,11 @@ pub fn SharedList.push(edit self, take item: T) {
   proved require @items.size < 1 << 56
 
   claim identical(@items, old @items + [old item])
+
+  if @chunks.size == chunks_per_block {
+    full = replace(edit @chunks, Frozen.of([]))
+    @blocks.edit_value(blocks => blocks.push(full))
+  }
 
   if @tail.size == chunk_size {
     full = Frozen.of(replace(edit @tail, []))

@@ -1,7 +1,7 @@
 fn contents(list: SharedList<Int>) -> List<Int> { List.filled_by(list.count(), i => list.at(i)) }
 
-test "a copy and its original grow apart, on either side of a chunk's end" {
-  shared_count = each(0, 1, chunk_size - 1, chunk_size, chunk_size + 1, 3 * chunk_size)
+test "a copy and its original grow apart, on either side of a chunk's or a block's end" {
+  shared_count = each(1, chunk_size, 3 * chunk_size, block_size, 2 * block_size) + each(-1..=2)
   common = List.filled_by(shared_count, i => i)
   var original = SharedList<Int>.new()
   for item in common { original.push(item) }
