@@ -115,3 +115,9 @@ test "a push, a copy and a snapshot take little memory, however much is final" {
 
   expect count == 300
 }
+
+test "thousands of rules that each have their own keyword don't fill the memory" {
+  choices = List.filled_by(8000, i => "c{i}").join(" | ")
+  commands = List.filled_by(8000, i => "\nc{i} = \"k{i}\" \"x\"?").join("")
+  expect is_accepted_within(32 << 20, "s = {choices}{commands}") succeeds
+}
