@@ -121,3 +121,12 @@ test "thousands of rules that each have their own keyword don't fill the memory"
   commands = List.filled_by(8000, i => "\nc{i} = \"k{i}\" \"x\"?").join("")
   expect is_accepted_within(32 << 20, "s = {choices}{commands}") succeeds
 }
+
+test "a grammar with very many kinds takes little memory, or is refused before it takes more" {
+  // Each piece is written 10,000 times, with its own number for N.
+  piece =
+    each(` "kN"?`, ` "kN"*`, ` "kN"+`, ` ("kN" | "a")`, ` | tN  tN = "kN"`, ` "kN" tN  tN = "a"`)
+
+  rules = `s = "a"` + List.filled_by(10_000, i => piece.replace("N", "{i}")).join("")
+  expect is_accepted_within(1000 * rules.size, rules) succeeds
+}
