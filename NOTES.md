@@ -8,6 +8,9 @@
 - **How large may a grammar's trees be?** The spec sets no limit, but 40 short rules can make one
   token need 2^40 nodes, which would break rule 7. So `Grammar.new` has `max_nodes_per_token`. Its
   default of 100,000 is a guess: a few megabytes, and ten times what the largest test grammar needs.
+- **How large may its tables be?** A grammar of 1 MB can need 20 GB, so there's also
+  `max_table_size`. Its default of 50 million is a guess too: under 1 GB, and ten times what the
+  largest test grammar needs. Sparse tables would let more through, but some would still be as large.
 
 ## Rules that must always hold
 1. My input followed by its completion always parses.
@@ -26,7 +29,8 @@
 - A blank alternative is refused, so that a stray `|` can't make a rule optional.
 - A rule that the first one never reaches is ignored, though its names still have to be defined.
 - A rule whose shortest text has more than 2^56 tokens is refused as `too_long`, whatever the limit.
-  `too_large` is only reported of a grammar that has no other problem.
+  `too_large` is only reported of a grammar that has no other problem. `table_too_large` points
+  to the first rule, and comes before any problem but those of syntax and names.
 - A rule that matches nothing still has a node. It's invented until the input has got past it, or
   until it comes next and no token could ever be part of it.
 - `expected` lists the kinds in the order of the placeholders, and then of the quotes in the rules.

@@ -63,6 +63,10 @@ parentheses counts as a node too, and so does each item that a `*` or a `+` repe
 limit, pass `max_nodes_per_token` to `Grammar.new`. Every token may add that many, so if strangers
 write your grammars, lower it and limit the input.
 
+A grammar's tables take up to 17 bytes for each rule times each kind of token, where a `?`, a `*` or
+a choice in parentheses counts as a rule, and a `+` as two. It's refused if that product is over 50
+million, and `max_table_size` changes the limit.
+
 ## Calls
 
 | On a `Completer` | |
@@ -109,7 +113,8 @@ For every grammar that's accepted:
 - Every call on a `Completer`, a `Snapshot` or a `Node` ends, and so does printing a node. None of
   them panics, unless memory runs out or a count of nodes or symbols passes 2^56.
 
-`Grammar.new` is proved to end too, and no index in the package's own code can be out of range.
+`Grammar.new` is proved to end too, and to accept no grammar that's over `max_table_size`. No index
+in the package's own code can be out of range.
 
 ### Where the proofs stop
 

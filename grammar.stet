@@ -16,15 +16,24 @@ type Names { kinds: Kinds, origins: List<Origin> }
 // Each placeholder is a kind of token, with the text to use when such a token has to be invented.
 // A few rules can describe a tree that no memory could hold, so a grammar is refused if a rule's
 // tree can have more than `max_nodes_per_token` nodes when it has at most one token of the input.
+// Its tables have an entry for each rule and each kind, and `max_table_size` limits those.
 pub fn Grammar.new(
   rules: Str,
   placeholders: [(Str, Str)] = [],
   max_nodes_per_token: Size = 100_000,
+  max_table_size: Size = 50_000_000,
 ) -> Grammar fails GrammarError {
   claim terminates
   claim if succeeds { result.tables.max_nodes == max_nodes_per_token }
+  claim if succeeds {
+    result.tables.guides.size * result.kinds().size <= max_table_size
+  }
 
   definition = notation.read(rules, placeholders)
+  if i128(definition.bnf.rules.size) * definition.bnf.kind_count > max_table_size {
+    fail error_at(rules, definition.origins[start_rule].offset, :table_too_large(max_table_size))
+  }
+
   tables = Tables.new(definition.bnf, max_nodes_per_token) catch defect {
     fail explain(defect, definition, rules)
   }

@@ -2,11 +2,12 @@
 import scan
 
 // Each case from `endless` on holds the name of a rule. A conflict also has a kind of token, and
-// `too_large` has the limit.
+// `too_large` and `table_too_large` have the limit.
 pub type Problem =
   | syntax(Text)
   | undefined(Text)
   | defined_twice(Text)
+  | table_too_large(Size)
   | endless(Text)
   | too_long(Text)
   | too_large(Text, Size)
@@ -27,6 +28,8 @@ Problem is Shown {
       :syntax(message) => message
       :undefined(name) => "{name} is neither a rule nor a kind of token with a placeholder"
       :defined_twice(name) => "{name} is defined twice"
+      :table_too_large(limit) =>
+        "the rules times the kinds of token are more than {limit}, which is max_table_size"
       :endless(rule) => "{rule} can never end"
       :too_long(rule) => "the shortest text for {rule} has more tokens than a list can hold"
       :too_large(rule, limit) =>

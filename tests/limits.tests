@@ -65,3 +65,18 @@ test least_limit {
   `s = t u  t = "a" "a" | ()  u = "b" "b" "b" | ()` => 6
   `s = "a" e e e | "b" "b"  e = ()` => 5
 }
+
+test "the limit on the tables is exact, and leaves out rules that aren't used" {
+  // There are five rules, counting one for the ? and two for the +, and three kinds.
+  rules = `s = "a"? t  t = "b"+ "c"  unused = "a"*`
+  expect Grammar.new(rules, max_table_size: 15) succeeds
+  expect Grammar.new(rules, max_table_size: 14) fails GrammarError {
+    problem: :table_too_large(14),
+    ..,
+  }
+}
+
+test "the default limit on the tables is 50 million entries" {
+  expect verdict("s =" + List.filled_by(7071, i => " \"k{i}\"?").join(""))
+    == "line 1, column 1: the rules times the kinds of token are more than 50000000, which is max_table_size"
+}
