@@ -32,6 +32,7 @@
   `too_large` is only reported of a grammar that has no other problem. `table_too_large` points
   to the first rule, and comes before any problem but those of syntax and names.
 - A rule that matches nothing still has a node. It's invented until the input has got past it, or
-  until it comes next and no token could ever be part of it.
+  until it comes next and no token could ever be part of it. It doesn't come next while it's inside
+  a rule, a choice or a repeated item that's still waiting for its first token.
 - `expected` lists the kinds in the order of the placeholders, and then of the quotes in the rules.
 - After `finish`, every token is refused, and a second `finish` does nothing.

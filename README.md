@@ -136,7 +136,7 @@ The first three are compared with slow models on random grammars.
 - Reading a grammar's text, numbering its names, and telling its rules from its groups.
 - Which grammars are accepted, and that `Grammar.new` doesn't panic. That a grammar within
   `max_nodes_per_token` isn't refused as too large is tested at the limit by examples.
-- That a rule's node is final as soon as no token could go inside it, and that a growing node has
-  some of the input.
+- That a growing node has some of the input, and that the next token could go inside it. The proofs
+  would allow any rule's node that isn't final to be labeled growing.
 - Which of two equally short completions is given.
 - Which `Refusal` or `GrammarError` is given, and the text of those and of a printed node.

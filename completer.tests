@@ -77,6 +77,12 @@ test "a node that only has empty rules left is final at once" {
   expect tree(`s = e e  e = ()`, "") == "s(e() e())"
 }
 
+test "an empty rule is invented if what's around it hasn't begun, or a token could come before it" {
+  expect tree(`s = "a" t  t = e "b"  e = ()`, "a") == "~s('a' +t(+e() +'b'))"
+  expect tree(`s = "a" (e "b")+  e = ()`, "a") == "~s('a' +e() +'b')"
+  expect tree(`s = "a" "b"? e  e = ()`, "a") == "~s('a' +e())"
+}
+
 test "a snapshot has each token's text, and outlives later input" {
   var completer = after(json(), `{`)
   completer.push("string", `"é"`)
