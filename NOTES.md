@@ -11,6 +11,9 @@
 - **How large may its tables be?** A grammar of 1 MB can need 20 GB, so there's also
   `max_table_size`. Its default of 50 million is a guess too: under 1 GB, and ten times what the
   largest test grammar needs. Sparse tables would let more through, but some would still be as large.
+- **Should the package itself be safe for strangers' grammars?** It leaves three limits to the
+  caller, which README.md lists. Within the defaults, a quote of 100 KB can make one `completion()`
+  take 3 GB. The alternatives are a limit on its bytes, or tokens that borrow from the grammar.
 
 ## Rules that must always hold
 1. My input followed by its completion always parses.
@@ -28,6 +31,8 @@
 - A rule can't have the name of a kind that's in the placeholders, and neither can be given twice.
 - A blank alternative is refused, so that a stray `|` can't make a rule optional.
 - A rule that the first one never reaches is ignored, though its names still have to be defined.
+  Its quotes are still kinds, so they're refused as `unexpected` and count toward `max_table_size`.
+- A comment ends at a line feed, and not at a carriage return alone.
 - A rule whose shortest text has more than 2^56 tokens is refused as `too_long`, whatever the limit.
   `too_large` is only reported of a grammar that has no other problem. `table_too_large` points
   to the first rule, and comes before any problem but those of syntax and names.

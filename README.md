@@ -60,12 +60,18 @@ A few rules can describe a tree that no memory could hold, even for a short text
 `r1 = r2 r2` and so on do. So a grammar is also refused if a rule's tree can have more than 100,000
 nodes while it holds at most one token of the input. Here each use of a `?`, `*`, `+` or a choice in
 parentheses counts as a node too, and so does each item that a `*` or a `+` repeats. To change that
-limit, pass `max_nodes_per_token` to `Grammar.new`. Every token may add that many, so if strangers
-write your grammars, lower it and limit the input.
+limit, pass `max_nodes_per_token` to `Grammar.new`.
 
 A grammar's tables take up to 17 bytes for each rule times each kind of token, where a `?`, a `*` or
 a choice in parentheses counts as a rule, and a `+` as two. It's refused if that product is over 50
 million, and `max_table_size` changes the limit.
+
+If strangers write your grammars, lower both limits, and also limit these yourself:
+
+- **The input,** since every token may add `max_nodes_per_token` nodes.
+- **The length of the rules.** Each byte can take nearly 1 KB while the grammar is built, and the time
+  can grow with the square of the length. A choice among 20,000 keywords takes about two seconds.
+- **The length of each kind and placeholder,** since every token of a `completion()` has its own copy.
 
 ## Calls
 
@@ -77,7 +83,8 @@ million, and `max_table_size` changes the limit.
 | `expected()`, `is_complete()` | The kinds that can come next, and whether the input is valid as it stands |
 | `finish()` | Says that the input is over, which makes every node final. It fails if the input is incomplete |
 
-A copy of a Completer is cheap and goes its own way, so use one to undo, or to try a half-typed token.
+A copy of a Completer goes its own way, so use one to undo, or to try a half-typed token. Nodes that
+became final after the copy was made aren't final in it, so after an undo, redraw from its own count.
 
 A `Snapshot` has `root()`, `node(id)`, `node_count()` and `final_count()`. A `Node` has `id`,
 `label()`, `name()`, `token_text()`, `children()` and `tokens()`. Each token and each match of a rule
@@ -89,9 +96,10 @@ is a node, but a group or a repetition isn't.
 | `:growing` | Has some of the input, and the next token could go inside it |
 | `:invented` | Has none of the input, and may be gone from the next snapshot |
 
-A snapshot costs about as much as the nodes that aren't final. A million tokens of JSON, with a
-snapshot after each, take about a second. Write a long list with `*`, since a rule that ends with
-itself leaves a growing node for every item. No call recurses, so input can be nested to any depth.
+A snapshot or a copy costs a few kilobytes, and about as much as the nodes that aren't final. A
+million tokens of JSON, with a snapshot after each, take about a second. Write a long list with `*`,
+since a rule that ends with itself leaves a growing node for every item. No call recurses, so input
+can be nested to any depth.
 
 ## What's proved
 
@@ -138,5 +146,6 @@ The first three are compared with slow models on random grammars.
   `max_nodes_per_token` isn't refused as too large is tested at the limit by examples.
 - That a growing node has some of the input, and that the next token could go inside it. The proofs
   would allow any rule's node that isn't final to be labeled growing.
+- How many bytes a grammar, a snapshot or a copy takes.
 - Which of two equally short completions is given.
 - Which `Refusal` or `GrammarError` is given, and the text of those and of a printed node.
