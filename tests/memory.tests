@@ -1,5 +1,4 @@
 // Memory stays in proportion to what the caller gives. A test fails if it goes over its limit.
-import arrays
 import completer { Completer, Grammar, Snapshot }
 import tasks
 
@@ -60,13 +59,15 @@ fn Word.spelled(self, long: Word) -> Text {
 
 // Uses each word thousands of times: in the rules, in a tree, or in the states that are kept.
 fn history_with(long: Word) -> List<(Completer, Snapshot)> {
-  [rule, kind, placeholder, quote, typed] = arrays.map(Word.all, word => word.spelled(long))
+  rule = Word.rule_name.spelled(long)
+  kind = Word.kind_name.spelled(long)
+  quote = Word.quote.spelled(long)
   body = ` (pair | "a"+ "b"? "c")`.repeat(2000)
   rules = "s = {kind}* (\"go\" {rule})?  {rule} ={body}  pair = {kind} \"{quote}\""
-  var completer = Completer.new(Grammar.new(rules, [(kind, placeholder)]))
+  var completer = Completer.new(Grammar.new(rules, [(kind, Word.placeholder.spelled(long))]))
   var history = List<(Completer, Snapshot)>()
   for position in 0..=60 {
-    completer.push(if position < 60 { kind } else { "go" }, typed)
+    completer.push(if position < 60 { kind } else { "go" }, Word.typed.spelled(long))
     history.push((completer, completer.snapshot()))
   }
 
