@@ -1,19 +1,13 @@
 # Notes
 
 ## Open questions about the spec
-- **Who splits the text into tokens?** The spec speaks only of tokens, so the caller does. A token
-  arrives whole, with its kind, and its text is never examined.
-- **When is the input over?** A list that could take another item is still growing, so some texts
-  would never be all final. `finish` was added to let the caller say that no more will come.
-- **How large may a grammar's trees be?** The spec sets no limit, but 40 short rules can make one
-  token need 2^40 nodes, which would break rule 7. So `Grammar.new` has `max_nodes_per_token`. Its
-  default of 100,000 is a guess: a few megabytes, and ten times what the largest test grammar needs.
-- **How large may its tables be?** A grammar of 1 MB can need 20 GB, so there's also
-  `max_table_size`. Its default of 50 million is a guess too: under 1 GB, and ten times what the
-  largest test grammar needs. Sparse tables would let more through, but some would still be as large.
-- **Should the package itself be safe for strangers' grammars?** It leaves three limits to the
-  caller, which README.md lists. Within the defaults, a quote of 100 KB can make one `completion()`
-  take 3 GB. The alternatives are a limit on its bytes, or tokens that borrow from the grammar.
+- **Is a valid text always complete?** Say that `/` is a token and `//` starts a comment. Then `a/`
+  may be valid, but `a//` has fewer tokens, so its ending is `/` and it isn't complete. `finish`
+  accepts it all the same, since it ends the open piece where it stands.
+- **Which tokens must a piece be parted from?** Any token of a kind that may follow it, whatever its
+  text. An ending only needs that of the placeholders, so a few more grammars could be accepted.
+- **What do `.`, `^`, `$` and `{2}` mean in a pattern?** Patterns weren't given them, and as plain
+  characters they'd silently differ from regular expressions. So they're refused unless escaped.
 
 ## Rules that must always hold
 1. My input followed by its completion always parses.
@@ -25,6 +19,12 @@
    labeled invented.
 7. A grammar for which these can't hold is refused when I give it, and not halfway through my input.
    So after n tokens, my tree has at most n + 1 times `max_nodes_per_token` nodes.
+8. However the same accepted text is cut into chunks, I get the same tree, labels, spans and ending.
+9. My text followed by its ending, fed afresh, is valid and has just the tokens that the snapshot
+   showed. No valid text that starts with mine has fewer tokens.
+10. A final node's span never changes.
+11. A chunk is refused exactly when no valid text starts with my input and that chunk, or my input
+    is finished. A refused chunk changes nothing.
 
 ## Other rules
 - Quotes are only a way to spell a kind's name, so `"string"` and `string` are the same kind.
@@ -41,3 +41,13 @@
   a rule, a choice or a repeated item that's still waiting for its first token.
 - `expected` lists the kinds in the order of the placeholders, and then of the quotes in the rules.
 - After `finish`, every token is refused, and a second `finish` does nothing.
+- After `finish`, even an empty chunk is refused, at the offset where the input ends.
+- The "fewest characters" that complete an open piece are those of its own rest, and not of the whole
+  ending. They're counted as characters, and not as bytes.
+- Skipped text that parts two pieces may be several pieces, and may carry on a skipped piece that's
+  open, as a line feed does for `#[^\n]*\n?`.
+- A kind that no rule uses is still read, so it can extend a piece or win a tie, and its placeholder
+  has to read as that kind. Nothing has to be parted from it.
+- A pattern for a kind that the grammar doesn't have is refused, and so is a second one for a kind.
+- A grammar for text reports a problem of its rules first, then of its patterns, then of its tables'
+  size, then of its placeholders, and then of parting.
