@@ -1,0 +1,107 @@
+// Matches all of a grammar's patterns at once, a character at a time. A state stands for all that
+// matters about a piece's text so far, and a match can be reached from each of them.
+import ./characters { Code, Run, code_of }
+import ./patterns { Outcome, Patterns }
+
+// The state before a piece's first character. No character leads back to it.
+pub const start: Size = 0
+
+pub type Automaton { states: List<State> }
+
+// The edges are in order of their characters. There's an outcome if the text is a whole match.
+pub data State { edges: List<Edge>, outcome: Outcome? }
+pub data Edge { run: Run, target: Size }
+
+pub data TooLarge {}
+
+// A short pattern can need more states than any memory holds, so each thing is paid for as it's
+// made. The unit is an entry of the rules' tables, which takes about 17 bytes.
+type Budget { left: Size }
+
+const state_cost = 16
+const edge_cost = 3
+
+fn Budget.spend(edit self, cost: Size) fails TooLarge {
+  if cost > @left { fail TooLarge {} }
+  @left -= cost
+}
+
+// This is the subset construction. If several patterns match, the one that was added first wins.
+pub fn Automaton.new(all: Patterns, max_size: Size) -> Automaton fails TooLarge {
+  var budget = Budget { left: max_size }, states = List<State>()
+
+  // These are the points that each state stands for. Only the start's include those that just pass,
+  // which keeps any other state from being taken for it.
+  var subsets = Set<List<Size>>()
+  subsets.put(all.reached(all.starts))
+  while states.size < subsets.size {
+    points = copy subsets.key_at(states.size)
+    var edges = List<Edge>()
+    for run in runs_between(bounds_of(all, points)) {
+      next = after(all, points, run.first)
+      if next.is_empty() { continue }
+
+      budget.spend(edge_cost)
+      edges.push(Edge { run, target: subsets.position(next) else subsets.size })
+      if subsets.add(next) { budget.spend(state_cost + next.size) }
+    }
+
+    states.push(State { edges, outcome: first_outcome(all, points) })
+  }
+
+  Automaton { states }
+}
+
+// Returns the codes at which any of these points starts or stops taking characters, in order.
+fn bounds_of(all: Patterns, points: [Size]) -> List<Code> {
+  var bounds = List<Code>()
+  for number in points {
+    :takes(set) = all.point(number).action else continue
+    for run in set.runs { bounds.extend([run.first, run.end]) }
+  }
+
+  bounds.sort()
+  bounds.dedup()
+  bounds
+}
+
+fn runs_between(bounds: [Code]) -> List<Run> {
+  var runs = List<Run>()
+  for at in 1..bounds.size { runs.push(Run { first: bounds[at - 1], end: bounds[at] }) }
+  runs
+}
+
+// Returns the points that these lead to by one character, in order, without those that just pass.
+fn after(all: Patterns, points: [Size], code: Code) -> List<Size> {
+  var next = List<Size>()
+  for number in points {
+    point = all.point(number)
+    if point.action is :takes(set) and set.has(code) { next.extend(point.next) }
+  }
+
+  all.reached(next).filter(number => all.point(number).action is not :passes).sorted()
+}
+
+fn first_outcome(all: Patterns, points: [Size]) -> Outcome? {
+  for number in points {
+    if all.point(number).action is :ends(outcome) { return outcome }
+  }
+
+  none
+}
+
+pub fn Automaton.state(self, number: Size) -> edit State {
+  @states.get(number) else panic("a state's number comes from an edge")
+}
+
+// Returns the state after one more character, or none if the piece could then never match.
+pub fn Automaton.step(self, state: Size, code: Code) -> Size? {
+  edges = @state(state).edges
+  edge = try edges.get(edges.partition_point(earlier => earlier.run.end <= code))
+  if edge.run.first <= code { edge.target } else { none }
+}
+
+pub fn Automaton.walk(self, take state: Size, text: Str) -> Size? {
+  for c in text.chars { state = try @step(state, code_of(c)) }
+  state
+}
