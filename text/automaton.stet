@@ -1,16 +1,20 @@
 // Matches all of a grammar's patterns at once, a character at a time. A state stands for all that
 // matters about a piece's text so far, and a match can be reached from each of them.
-import ./characters { Code, Run, code_of }
+import graph { Graph }
+import ./characters { Code, Run, char_of, code_of }
 import ./patterns { Outcome, Patterns }
 
 // The state before a piece's first character. No character leads back to it.
 pub const start: Size = 0
 
-pub type Automaton { states: List<State> }
+pub type Automaton { pub readonly states: List<State> }
 
 // The edges are in order of their characters. There's an outcome if the text is a whole match.
-pub data State { edges: List<Edge>, outcome: Outcome? }
+pub data State { edges: List<Edge>, outcome: Outcome?, prospects: List<Prospect> = [] }
 pub data Edge { run: Run, target: Size }
+
+// An outcome that a piece could still have, and the fewest characters that it needs for that.
+pub data Prospect { outcome: Outcome, distance: Int }
 
 pub data TooLarge {}
 
@@ -20,6 +24,7 @@ type Budget { left: Size }
 
 const state_cost = 16
 const edge_cost = 3
+const prospect_cost = 3
 
 fn Budget.spend(edit self, cost: Size) fails TooLarge {
   if cost > @left { fail TooLarge {} }
@@ -49,7 +54,33 @@ pub fn Automaton.new(all: Patterns, max_size: Size) -> Automaton fails TooLarge 
     states.push(State { edges, outcome: first_outcome(all, points) })
   }
 
-  Automaton { states }
+  var machine = Automaton { states }
+  machine.find_prospects(edit budget)
+  machine
+}
+
+// Searches backward from the states that have each outcome, breadth first.
+fn Automaton.find_prospects(edit self, edit budget: Budget) fails TooLarge {
+  sources =
+    Graph.of_lists(@states.map(state => state.edges.map(edge => Int(edge.target)))).reversed()
+  var goals = Map<Outcome, Deque<(Size, Int)>>()
+  for number, state in @states {
+    if state.outcome is some(outcome) {
+      goals.get_or_insert(outcome, Deque()).push_back((number, 0))
+    }
+  }
+
+  for outcome, matches in goals {
+    var queue = copy matches
+    while queue.pop_front() is some((number, distance)) {
+      edit prospects = @state(number).prospects
+      if prospects.last()?.outcome == outcome { continue }
+
+      budget.spend(prospect_cost)
+      prospects.push(Prospect { outcome, distance })
+      for source in sources.successors(number) { queue.push_back((source, distance + 1)) }
+    }
+  }
 }
 
 // Returns the codes at which any of these points starts or stops taking characters, in order.
@@ -104,4 +135,26 @@ pub fn Automaton.step(self, state: Size, code: Code) -> Size? {
 pub fn Automaton.walk(self, take state: Size, text: Str) -> Size? {
   for c in text.chars { state = try @step(state, code_of(c)) }
   state
+}
+
+// Returns the fewest characters, and then the lowest, that give a piece one of these outcomes. One
+// of them has to be among its prospects.
+pub fn Automaton.shortest_rest(self, take state: Size, goals: Set<Outcome>) -> Text {
+  var rest = ""
+  var left = @distance(state, goals) else panic("a goal can be reached")
+  while left > 0 {
+    left -= 1
+    edge = @state(state).edges.first_where(next => @distance(next.target, goals) == left)
+      else panic("some edge leads nearer to a goal")
+    rest.push_char(char_of(edge.run.first))
+    state = edge.target
+  }
+
+  rest
+}
+
+fn Automaton.distance(self, state: Size, goals: Set<Outcome>) -> Int? {
+  @state(state).prospects
+    .filter_map(prospect => if goals.has(prospect.outcome) { prospect.distance } else { none })
+    .min()
 }

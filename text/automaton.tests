@@ -38,3 +38,23 @@ test "no text leads back to the start" { expect built(["a*b"]).walk(start, "a") 
 test "a pattern that needs 2^40 states is given up on" {
   expect built(["[ab]*a" + "[ab]".repeat(40)]) fails TooLarge {}
 }
+
+test "a state's prospects leave out a pattern that could only lose" {
+  machine = built(["ab|ac", "a[bc]", "a[b-d]d"])
+  expect machine.state(start).prospects
+    == [Prospect { outcome: :token(0), distance: 2 }, Prospect { outcome: :token(2), distance: 3 }]
+}
+
+fn rest(given: [Str], typed: Str, kinds: [Size]) -> Text? {
+  machine = built(given)
+  goals = Set.of(kinds.map(kind => Outcome.token(kind)))
+  machine.shortest_rest(try machine.walk(start, typed), goals)
+}
+
+test "a rest has the fewest characters, and then the lowest" {
+  expect rest(["ab*"], "a", [0]) == ""
+  expect rest(["x(aaa|zz|y[c-e]|yb)"], "x", [0]) == "yb"
+  expect rest(["x(aa|😀)"], "x", [0]) == "😀"
+  expect rest(["let", "[a-z]+"], "let", [1]) == "a"
+  expect rest(["xbc", "xbb", "xba"], "x", [0, 1]) == "bb"
+}
