@@ -7,7 +7,12 @@ import ./patterns { Outcome, Patterns }
 // The state before a piece's first character. No character leads back to it.
 pub const start: Size = 0
 
-pub type Automaton { pub readonly states: List<State> }
+pub type Automaton {
+  pub readonly states: List<State>,
+
+  // The lowest character of each run that no state tells apart, in order.
+  pub readonly alphabet: List<Code>,
+}
 
 // The edges are in order of their characters. There's an outcome if the text is a whole match.
 pub data State { edges: List<Edge>, outcome: Outcome?, prospects: List<Prospect> = [] }
@@ -42,7 +47,7 @@ pub fn Automaton.new(all: Patterns, max_size: Size) -> Automaton fails TooLarge 
   while states.size < subsets.size {
     points = copy subsets.key_at(states.size)
     var edges = List<Edge>()
-    for run in runs_between(bounds_of(all, points)) {
+    for run in runs_of(all, points) {
       next = after(all, points, run.first)
       if next.is_empty() { continue }
 
@@ -54,7 +59,9 @@ pub fn Automaton.new(all: Patterns, max_size: Size) -> Automaton fails TooLarge 
     states.push(State { edges, outcome: first_outcome(all, points) })
   }
 
-  var machine = Automaton { states }
+  every_point = List.filled_by(all.points.size, number => Size(number))
+  alphabet = runs_of(all, every_point).map(run => run.first)
+  var machine = Automaton { states, alphabet }
   machine.find_prospects(edit budget)
   machine
 }
@@ -64,6 +71,7 @@ fn Automaton.find_prospects(edit self, edit budget: Budget) fails TooLarge {
   sources =
     Graph.of_lists(@states.map(state => state.edges.map(edge => Int(edge.target)))).reversed()
   var goals = Map<Outcome, Deque<(Size, Int)>>()
+  goals[:skipped] = Deque()  // It goes first, for `can_be_skipped`.
   for number, state in @states {
     if state.outcome is some(outcome) {
       goals.get_or_insert(outcome, Deque()).push_back((number, 0))
@@ -83,8 +91,8 @@ fn Automaton.find_prospects(edit self, edit budget: Budget) fails TooLarge {
   }
 }
 
-// Returns the codes at which any of these points starts or stops taking characters, in order.
-fn bounds_of(all: Patterns, points: [Size]) -> List<Code> {
+// Cuts the characters into runs, wherever any of these points starts or stops taking them.
+fn runs_of(all: Patterns, points: [Size]) -> List<Run> {
   var bounds = List<Code>()
   for number in points {
     :takes(set) = all.point(number).action else continue
@@ -93,10 +101,7 @@ fn bounds_of(all: Patterns, points: [Size]) -> List<Code> {
 
   bounds.sort()
   bounds.dedup()
-  bounds
-}
 
-fn runs_between(bounds: [Code]) -> List<Run> {
   var runs = List<Run>()
   for at in 1..bounds.size { runs.push(Run { first: bounds[at - 1], end: bounds[at] }) }
   runs
@@ -123,6 +128,10 @@ fn first_outcome(all: Patterns, points: [Size]) -> Outcome? {
 
 pub fn Automaton.state(self, number: Size) -> edit State {
   @states.get(number) else panic("a state's number comes from an edge")
+}
+
+pub fn Automaton.can_be_skipped(self, state: Size) -> Bool {
+  @state(state).prospects.first()?.outcome == :skipped
 }
 
 // Returns the state after one more character, or none if the piece could then never match.

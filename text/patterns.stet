@@ -14,7 +14,7 @@ pub type Action = takes(CharSet) | passes | ends(Outcome)
 pub data Point { action: Action, next: List<Size> = [] }
 
 // A pattern's points come after those of the patterns that were added before it.
-pub type Patterns { points: List<Point> = [], pub readonly starts: List<Size> = [] }
+pub type Patterns { pub readonly points: List<Point> = [], pub readonly starts: List<Size> = [] }
 
 // A part of a pattern, which paths enter at one point and leave from one.
 type Fragment { first: Size, last: Size }
