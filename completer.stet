@@ -11,11 +11,13 @@ import ./grammar/errors
 import ./grammar/kinds
 import ./parser { Parser }
 import ./snapshot
+import ./text_grammar
 import ./tree/builder { Builder, add_counts }
 import ./tree/entries { Entry, spelled, tokens_in }
 import ./tree/shared_list { SharedList }
 
 pub type Grammar = grammar.Grammar
+pub type TextGrammar = text_grammar.TextGrammar
 pub type GrammarError = errors.GrammarError
 pub type GrammarProblem = errors.Problem
 pub type Snapshot = snapshot.Snapshot

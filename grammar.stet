@@ -12,6 +12,9 @@ pub type Grammar { internal readonly tables: Frozen<Tables>, names: Frozen<Names
 
 type Names { kinds: Kinds, origins: List<Origin> }
 
+internal const default_max_nodes = 100_000
+internal const default_max_table_size = 50_000_000
+
 // `rules` is in the notation that README.md describes, and a whole text matches the first of them.
 // Each placeholder is a kind of token, with the text to use when such a token has to be invented.
 // A few rules can describe a tree that no memory could hold, so a grammar is refused if a rule's
@@ -20,8 +23,8 @@ type Names { kinds: Kinds, origins: List<Origin> }
 pub fn Grammar.new(
   rules: Str,
   placeholders: [(Str, Str)] = [],
-  max_nodes_per_token: Size = 100_000,
-  max_table_size: Size = 50_000_000,
+  max_nodes_per_token: Size = default_max_nodes,
+  max_table_size: Size = default_max_table_size,
 ) -> Grammar fails GrammarError {
   claim terminates
   claim if succeeds { result.tables.max_nodes == max_nodes_per_token }
@@ -58,6 +61,10 @@ fn explain(defect: Defect, definition: Definition, rules: Str) -> GrammarError {
 }
 
 internal fn Grammar.kinds(self) -> [Kind] { @names.kinds.all }
+
+internal fn Grammar.kind(self, number: Size) -> read Kind {
+  @kinds().get(number) else panic("a kind's number comes from its grammar")
+}
 
 internal fn Grammar.kind_number(self, name: Str) -> Size? {
   claim every number, kind in @kinds() { (result == number) == (kind.name == name) }

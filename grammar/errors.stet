@@ -1,8 +1,12 @@
 // The reasons why a grammar is refused.
 import scan
 
-// Each case from `endless` on holds the name of a rule. A conflict also has a kind of token, and
-// `too_large` and `table_too_large` have the limit.
+// Each case from `endless` to `conflict` holds the name of a rule. A conflict also has a kind of
+// token, and `too_large` and `table_too_large` have the limit.
+//
+// The last three are only for text. `bad_pattern` has the pattern and what's wrong with it, and
+// `bad_placeholder` has the kind. `inseparable` has a kind, or none for skipped text, and the kind
+// that it would run into.
 pub type Problem =
   | syntax(Text)
   | undefined(Text)
@@ -14,8 +18,12 @@ pub type Problem =
   | left_recursive(Text)
   | ambiguous_empty(Text)
   | conflict(Text, Text)
+  | bad_pattern(Text, Text)
+  | bad_placeholder(Text)
+  | inseparable(Text?, Text)
 
-// The position is in the text of the rules. It's none if the problem is in the placeholders.
+// The position is in the text of the rules. It's none if the problem is in the placeholders or the
+// patterns.
 pub data GrammarError { problem: Problem, position: scan.Position? }
 
 pub fn error_at(rules: Str, offset: Size, take problem: Problem) -> GrammarError {
@@ -37,13 +45,26 @@ Problem is Shown {
       :left_recursive(rule) => "{rule} can start with itself, so write it with * or + instead"
       :ambiguous_empty(rule) => "{rule} can match nothing in more than one way"
       :conflict(rule, kind) => "the token \"{kind}\" doesn't decide this choice in {rule}"
+      :bad_pattern(pattern, why) => "the pattern `{pattern}` can't be used: {why}"
+      :bad_placeholder(kind) =>
+        "the placeholder for \"{kind}\" doesn't read as one token of that kind"
+      :inseparable(kind, next) => {
+        piece = kind.map(name => "\"{name}\"") else "skipped text"
+        "{piece} can run into \"{next}\", and no skipped text parts them"
+      }
     }
   }
 }
 
 GrammarError is Shown {
   fn text(self) -> Text {
-    position = @position else return "in the placeholders: {@problem}"
-    "line {position.line}, column {position.column}: {@problem}"
+    if @position is some(at) { return "line {at.line}, column {at.column}: {@problem}" }
+
+    match @problem {
+      :defined_twice(_) => "in the placeholders: {@problem}"
+      :table_too_large(limit) =>
+        "with the patterns, the tables have more than {limit} entries, which is max_table_size"
+      else => "{@problem}"
+    }
   }
 }

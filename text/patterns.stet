@@ -8,6 +8,10 @@ import ./characters { CharSet, run }
 // What a piece of text is read as: a token of a kind, or skipped text.
 pub type Outcome = token(Size) | skipped
 
+pub fn Outcome.kind(self) -> Size? {
+  if self is :token(kind) { kind } else { none }
+}
+
 pub type Action = takes(CharSet) | passes | ends(Outcome)
 
 // A path does this point's action, and then goes on to any of the next points.

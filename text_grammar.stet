@@ -1,0 +1,77 @@
+// A grammar together with the patterns that split raw text into its tokens.
+import ./grammar { Grammar, default_max_nodes, default_max_table_size }
+import ./grammar/errors { GrammarError, Problem }
+import ./grammar/kinds { Kind }
+import ./text/automaton { Automaton, start }
+import ./text/parting { find_clash }
+import ./text/patterns { Outcome, Patterns }
+
+// A copy shares everything with the original, so one grammar can serve many inputs.
+pub type TextGrammar {
+  internal readonly grammar: Grammar,
+  internal readonly machine: Frozen<Automaton>,
+}
+
+// Each of `patterns` is a kind of token with its pattern, in the notation that README.md describes,
+// and any other kind matches just its name. `skipped` has the patterns for what may come between
+// tokens. The other parameters are those of `Grammar.new`.
+pub fn TextGrammar.new(
+  rules: Str,
+  placeholders: [(Str, Str)] = [],
+  patterns: [(Str, Str)] = [],
+  skipped: [Str] = [],
+  max_nodes_per_token: Size = default_max_nodes,
+  max_table_size: Size = default_max_table_size,
+) -> TextGrammar fails GrammarError {
+  grammar = Grammar.new(rules, placeholders, max_nodes_per_token, max_table_size)
+  all = read_patterns(grammar, patterns, skipped)
+  room = max_table_size - grammar.tables.guides.size * grammar.kinds().size
+  machine = Automaton.new(all, room) catch _ { fail error(:table_too_large(max_table_size)) }
+
+  for number, kind in grammar.kinds() { check_placeholder(machine, number, kind) }
+  if find_clash(grammar.tables, machine) is some(clash) {
+    piece = clash.piece.kind().map(kind => copy grammar.kind(kind).name)
+    fail error(:inseparable(piece, grammar.kind(clash.next_kind).name))
+  }
+
+  TextGrammar { grammar, machine: Frozen.of(machine) }
+}
+
+// They're added in the order in which they win a tie.
+fn read_patterns(grammar: Grammar, patterns: [(Str, Str)], skipped: [Str]) -> Patterns {
+  var by_kind = Map<Size, Str>()
+  for (name, pattern) in patterns {
+    kind = grammar.kind_number(name)
+      else fail error(:bad_pattern(pattern, "the grammar has no kind of token called \"{name}\""))
+    if by_kind.has(kind) {
+      fail error(:bad_pattern(pattern, "\"{name}\" already has one"))
+    }
+
+    by_kind[kind] = pattern
+  }
+
+  var all = Patterns.new()
+  for number, kind in grammar.kinds() {
+    if not by_kind.has(number) { all.add_literal(kind.name, :token(number)) }
+  }
+
+  for kind, pattern in by_kind { add_pattern(edit all, pattern, :token(kind)) }
+  for pattern in skipped { add_pattern(edit all, pattern, :skipped) }
+  all
+}
+
+fn add_pattern(edit all: Patterns, pattern: Str, outcome: Outcome) {
+  all.add(pattern, outcome) catch malformed { fail error(:bad_pattern(pattern, malformed.why)) }
+}
+
+fn check_placeholder(machine: Automaton, number: Size, kind: Kind) {
+  if not kind.placeholder.is_empty()
+      and machine.walk(start, kind.placeholder.value) is some(state)
+      and machine.state(state).outcome == :token(number) {
+    return
+  }
+
+  fail error(:bad_placeholder(kind.name))
+}
+
+fn error(take problem: Problem) -> GrammarError { GrammarError { problem, position: none } }

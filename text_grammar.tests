@@ -1,0 +1,96 @@
+fn verdict(rules: Str, placeholders: [(Str, Str)], patterns: [(Str, Str)], skipped: [Str]) -> Text {
+  _ = TextGrammar.new(rules, placeholders, patterns, skipped) catch e { return "{e}" }
+  "accepted"
+}
+
+const let_rule = `s = "let" name "=" name`
+
+fn with_name(pattern: Str, placeholder: Str) -> Text {
+  verdict(let_rule, [("name", placeholder)], [("name", pattern)], [`[ \n]+`, `#[^\n]*`])
+}
+
+const misread = `the placeholder for "name" doesn't read as one token of that kind`
+
+test with_name {
+  "[a-z]+", "x"   => "accepted"
+  "[a-z", "x"     => "the pattern `[a-z` can't be used: a [ has no ]"
+  "[a-z]*", "x"   => "the pattern `[a-z]*` can't be used: it matches empty text"
+  "[a-z]+", "let" => misread
+  "[a-z]+", "x y" => misread
+  "[a-z]+", " x"  => misread
+  "[a-z]+", ""    => misread
+  "xy", "x"       => misread
+}
+
+test "a kind without a pattern matches just its name" {
+  expect verdict("s = name", [("name", "name")], [], []) == "accepted"
+  expect verdict("s = name", [("name", "x")], [], []) == misread
+  expect verdict("s = ()", [("", "")], [], []).starts_with(`the placeholder for "" doesn't read`)
+}
+
+test "each pattern is for a kind of its own" {
+  expect verdict(`s = "a"`, [], [("a", "[aA]")], []) == "accepted"
+  expect verdict(`s = "a"`, [], [("s", "b")], [])
+    == "the pattern `b` can't be used: the grammar has no kind of token called \"s\""
+  expect verdict(`s = "a"`, [], [("a", "a"), ("a", "b")], [])
+    == "the pattern `b` can't be used: \"a\" already has one"
+}
+
+test "a pattern for skipped text is checked too" {
+  expect verdict(`s = "a"`, [], [], [" *"])
+    == "the pattern ` *` can't be used: it matches empty text"
+}
+
+fn unspaced(rules: Str) -> Text {
+  verdict(rules, [("name", "x")], [("name", "[a-z]+")], [])
+    .trim_suffix(", and no skipped text parts them")
+}
+
+test unspaced {
+  let_rule                                => `"let" can run into "name"`
+  `s = name ("," name)*`                  => "accepted"
+  `s = name (","? name)*`                 => `"name" can run into "name"`
+  `s = t u "end"  t = "(" name  u = ")"?` => `"name" can run into "end"`
+  `s = t u "end"  t = "(" name  u = ")"`  => "accepted"
+  `s = name  unused = name name`          => "accepted"
+  `s = "<" "<" | "<<<"`                   => `"<" can run into "<"`
+}
+
+test "skipped text has to be parted from a token too" {
+  expect verdict(`s = "a"`, [], [], [" +", `#[^\n]*`])
+    == `skipped text can run into "a", and no skipped text parts them`
+}
+
+test "every text of a kind has to be parted, and not just its placeholder" {
+  expect verdict(`s = n "a"`, [("n", "0")], [("n", "0|1a*")], [])
+    .starts_with(`"n" can run into "a"`)
+  expect verdict("s = n n", [("n", "-1")], [("n", "-?1+")], []).starts_with(`"n" can run into "n"`)
+}
+
+fn least_table_size(rules: Str, pattern: Str) -> Int {
+  1000.partition_point(limit => {
+    _ = TextGrammar.new(rules, [], [("a", pattern)], max_table_size: limit) catch _ { return true }
+    false
+  })
+}
+
+test "the rules and the patterns share the limit on the tables" {
+  small = least_table_size(`s = "a"`, "a")
+  expect least_table_size(`s = t  t = u  u = "a"`, "a") == small + 2
+  expect least_table_size(`s = "a"`, "ab?") > small
+  expect TextGrammar.new(`s = "a"`, max_table_size: 1) fails GrammarError {
+    problem: :table_too_large(1),
+    ..,
+  }
+
+  expect "{error(:table_too_large(1))}"
+    == "with the patterns, the tables have more than 1 entries, which is max_table_size"
+}
+
+test "any pattern is accepted or refused" (picks: List<u8>, junk: Text) {
+  marks = `x-^[]()|?*+\`.char_list()
+  pattern = picks.map(pick => "{marks[pick % marks.size]}").join("")
+  for text in [pattern, "x|" + pattern, pattern + junk] {
+    expect not with_name(text, "x").is_empty()
+  }
+}
