@@ -11,19 +11,22 @@ import ./grammar/errors
 import ./grammar/kinds
 import ./parser { Parser }
 import ./snapshot
+import ./text_completer
 import ./text_grammar
 import ./tree/builder { Builder, add_counts }
 import ./tree/entries { Entry, spelled, tokens_in }
 import ./tree/shared_list { SharedList }
 
 pub type Grammar = grammar.Grammar
-pub type TextGrammar = text_grammar.TextGrammar
 pub type GrammarError = errors.GrammarError
 pub type GrammarProblem = errors.Problem
 pub type Snapshot = snapshot.Snapshot
 pub type Node = snapshot.Node
 pub type Label = snapshot.Label
 pub type Token = kinds.Token
+pub type TextGrammar = text_grammar.TextGrammar
+pub type TextCompleter = text_completer.TextCompleter
+pub type TextRefusal = text_completer.TextRefusal
 
 // Why a token, or the end of the input, was refused. A list has the kinds that could have come.
 pub type Refusal = unknown_kind(Text) | unexpected(Text, List<Text>) | incomplete(List<Text>)

@@ -57,6 +57,17 @@ pub fn SharedList.at(self, index: Size) -> read T {
   }
 }
 
+pub fn SharedList.list(self) -> List<T> {
+  var all = List<T>()
+  for block in @blocks.value {
+    for chunk in block.value { all.extend(chunk.value) }
+  }
+
+  for chunk in @chunks.value { all.extend(chunk.value) }
+  all.extend(@tail)
+  all
+}
+
 pub fn SharedList.push(edit self, take item: T) {
   proved require @items.size < 1 << 56
 

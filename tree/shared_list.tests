@@ -14,4 +14,5 @@ test "a copy and its original grow apart, on either side of a chunk's or a block
 
   expect contents(original) == common + List.filled(2 * chunk_size, -1)
   expect contents(other) == common + List.filled(2 * chunk_size, -2)
+  expect other.list() == contents(other)
 }

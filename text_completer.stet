@@ -1,0 +1,70 @@
+// Takes raw text, in chunks that may stop inside a token, and passes its tokens on to a Completer.
+import ./completer { Completer, Refusal }
+import ./text/reader { Lexeme, Reader }
+import ./text_grammar { TextGrammar }
+
+// Why a chunk, or the end of the input, was refused. `unexpected` has the offset of the first
+// impossible character, and `cut_short` that of a piece that can't end where the input does.
+// `incomplete` has the kinds that could have come.
+pub type TextRefusal = unexpected(Size) | cut_short(Size) | incomplete(List<Text>)
+
+pub TextRefusal is Shown {
+  fn text(self) -> Text {
+    match self {
+      :unexpected(offset) => "the text can't go on as it does at byte {offset}"
+      :cut_short(offset) => "the text ends partway through what starts at byte {offset}"
+      :incomplete(expected) => "{Refusal.incomplete(expected)}"
+    }
+  }
+}
+
+// One raw text that's arriving. A copy goes its own way, so keep one to undo chunks or to try some.
+pub type TextCompleter {
+  reader: Reader,
+
+  // It has the tokens that have ended, so the open piece makes nothing final.
+  tokens: Completer,
+  pub readonly is_finished: Bool = false,
+}
+
+pub fn TextCompleter.new(rules: TextGrammar) -> TextCompleter {
+  TextCompleter { reader: Reader.new(rules), tokens: Completer.new(rules.grammar) }
+}
+
+// Adds a chunk. If no valid text could go on with all of it, this fails and changes nothing.
+pub fn TextCompleter.feed(edit self, chunk: Str) fails TextRefusal {
+  claim if fails { identical(self, old self) }
+  claim if old @is_finished { fails }
+
+  if @is_finished { fail :unexpected(@reader.size()) }
+
+  var trial = copy @reader
+  ended = trial.read(chunk) catch impossible { fail :unexpected(impossible.offset) }
+  @reader = trial
+  for token in ended { @add(token) }
+}
+
+// Ends the open piece, and says that the input is over, which makes every node final, and refuses
+// any later chunk. If the input isn't valid as it stands, this fails and changes nothing.
+pub fn TextCompleter.finish(edit self) fails TextRefusal {
+  claim if succeeds { @is_finished } else { identical(self, old self) }
+
+  var trial = copy self
+  ended = trial.reader.close() else fail :cut_short(@reader.piece_offset)
+  for token in ended { trial.add(token) }
+  trial.tokens.finish() catch _ { fail :incomplete(trial.expected()) }
+  trial.is_finished = true
+  self = trial
+}
+
+fn TextCompleter.add(edit self, token: Lexeme) {
+  @tokens.push(@reader.rules.grammar.kind(token.kind).name, token.text) catch _ {
+    panic("the reader only gives tokens that can come next")
+  }
+}
+
+// Returns the kinds that the open token could have, or the next token if none need be open.
+pub fn TextCompleter.expected(self) -> List<Text> {
+  if @is_finished { return [] }
+  @reader.expected().map(kind => copy @reader.rules.grammar.kind(kind).name)
+}

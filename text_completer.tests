@@ -1,0 +1,69 @@
+import ./tests/languages { angles, bindings, fed, json, slashes, spaces }
+
+test "a chunk is refused at its first impossible character" {
+  expect fed(json(), `{t`) fails :unexpected(1)
+  expect fed(json(), "[01") fails :unexpected(2)
+  expect fed(json(), "[1.]") fails :unexpected(3)
+  expect fed(json(), "[1 ?") fails :unexpected(3)
+  expect fed(bindings(), "lets") fails :unexpected(3)
+  expect fed(angles(), "<<a") fails :unexpected(2)
+  expect "{TextRefusal.unexpected(2)}" == "the text can't go on as it does at byte 2"
+}
+
+test "a chunk is refused whole, and its offset counts the bytes of earlier chunks" {
+  var input = fed(json(), `["é",`)
+  expect input.feed("1 2]") fails :unexpected(8)
+  expect input.feed("1]") succeeds
+}
+
+test "the expected kinds are those of the open token, or else of the next" {
+  expect fed(json(), `{"na`).expected() == ["string"]
+  expect fed(json(), "[12").expected() == ["number"]
+  expect fed(json(), "[12 ").expected() == [",", "]"]
+  expect fed(json(), "[true").expected() == [",", "]"]
+  expect fed(angles(), "<").expected() == ["<", "<<<"]
+  expect fed(slashes(), "a/").expected() == ["/", "b"]
+}
+
+test "a kind without a pattern wins a tie, then the first pattern, and skipped text last" {
+  rules = TextGrammar.new(
+    `s = "a" "1" | late "2" | early "3"`,
+    [("late", "c"), ("early", "b")],
+    [("early", "[ab]"), ("late", "[abc]")],
+    ["[abcd]"],
+  )
+
+  expect ["a", "b", "c", "d"].map(text => fed(rules, text).expected().join(" "))
+    == ["1", "3", "2", "late early a"]
+}
+
+test "finishing fails and changes nothing if the open piece or the text can't end" {
+  var input = fed(json(), "1.")
+  expect input.finish() fails :cut_short(0)
+  expect input.feed("5") succeeds
+
+  input = fed(json(), "[12")
+  expect input.finish() fails :incomplete([",", "]"])
+  expect input.feed("3") succeeds
+
+  input = fed(bindings(), "let a=let")
+  expect input.finish() fails :cut_short(6)
+  input = fed(slashes(), "a /* ")
+  expect input.finish() fails :cut_short(2)
+  expect "{TextRefusal.cut_short(2)}" == "the text ends partway through what starts at byte 2"
+  expect "{TextRefusal.incomplete(["]"])}" == `expected "]", and not the end`
+}
+
+test "a finished input refuses every chunk" {
+  var input = fed(TextGrammar.new(`s = "a"*`, skipped: [spaces]), "a ")
+  for _ in 0..2 { input.finish() }
+  expect input.feed(each("", " ", "a")) fails :unexpected(2)
+  expect input.is_finished and input.expected().is_empty()
+}
+
+test "a copy goes its own way, even inside a token" {
+  var original = fed(json(), "1"), other = copy original
+  other.feed(".")
+  expect other.finish() fails :cut_short(0)
+  expect original.finish() succeeds
+}
