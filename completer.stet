@@ -47,7 +47,7 @@ fn one_of(names: [Text]) -> Text {
 
 // One text that's arriving. A copy goes its own way, so keep one to undo tokens or to try some.
 pub type Completer {
-  grammar: Grammar,
+  internal readonly grammar: Grammar,
   parser: Parser,
   builder: Builder,
   finals: SharedList<Entry>,

@@ -1,5 +1,5 @@
 // Takes raw text, in chunks that may stop inside a token, and passes its tokens on to a Completer.
-import ./completer { Completer, Refusal }
+import ./completer { Completer, Refusal, Token }
 import ./text/reader { Lexeme, Reader }
 import ./text_grammar { TextGrammar }
 
@@ -57,8 +57,10 @@ pub fn TextCompleter.finish(edit self) fails TextRefusal {
   self = trial
 }
 
-fn TextCompleter.add(edit self, token: Lexeme) {
-  @tokens.push(@reader.rules.grammar.kind(token.kind).name, token.text) catch _ {
+fn TextCompleter.add(edit self, token: Lexeme) { push(edit @tokens, token.kind, token.text) }
+
+fn push(edit tokens: Completer, kind: Size, text: Str) {
+  tokens.push(tokens.grammar.kind(kind).name, text) catch _ {
     panic("the reader only gives tokens that can come next")
   }
 }
@@ -66,5 +68,34 @@ fn TextCompleter.add(edit self, token: Lexeme) {
 // Returns the kinds that the open token could have, or the next token if none need be open.
 pub fn TextCompleter.expected(self) -> List<Text> {
   if @is_finished { return [] }
-  @reader.expected().map(kind => copy @reader.rules.grammar.kind(kind).name)
+  @reader.expected().map(kind => copy @tokens.grammar.kind(kind).name)
+}
+
+// Whether the ending is empty. More text may still be accepted.
+pub fn TextCompleter.is_complete(self) -> Bool {
+  rest = @reader.rest()
+  rest.text.is_empty() and @reader.shortfall_after(rest.kind) == 0
+}
+
+// Returns the ending's tokens that are wholly invented, which leaves out an open token.
+pub fn TextCompleter.completion(self) -> List<Token> {
+  kind = @reader.rest().kind else return @tokens.completion()
+  var trial = copy @tokens
+  push(edit trial, kind, "")
+  trial.completion()
+}
+
+// Returns the text to append: the open piece's rest, and then the completion's placeholders, with
+// skipped text wherever a piece would run into the next token.
+pub fn TextCompleter.ending(self) -> Text {
+  rest = @reader.rest()
+  var ending = copy rest.text, state = rest.state
+  for token in @completion() {
+    kind =
+      @tokens.grammar.kind_number(token.kind) else panic("a completion has the grammar's kinds")
+    ending.add(@reader.rules.gap_before(kind, edit state))
+    ending.add(token.text)
+  }
+
+  ending
 }

@@ -13,6 +13,7 @@ test "a chunk is refused at its first impossible character" {
 test "a chunk is refused whole, and its offset counts the bytes of earlier chunks" {
   var input = fed(json(), `["é",`)
   expect input.feed("1 2]") fails :unexpected(8)
+  expect input.ending() == "null]"
   expect input.feed("1]") succeeds
 }
 
@@ -66,4 +67,48 @@ test "a copy goes its own way, even inside a token" {
   other.feed(".")
   expect other.finish() fails :cut_short(0)
   expect original.finish() succeeds
+}
+
+fn ending(rules: TextGrammar, text: Str) -> Text {
+  input = fed(rules, text)
+  expect input.is_complete() == input.ending().is_empty()
+  input.ending()
+}
+
+test ending {
+  json(), ""                 => "null"
+  json(), `{"na`             => `":null}`
+  json(), "[-"               => "0]"
+  json(), "[1."              => "0]"
+  json(), `"a\`              => `""`
+  json(), "[1, "             => "null]"
+  json(), "[12"              => "]"
+  json(), "12"               => ""
+  bindings(), ""             => "let x=x"
+  bindings(), "le"           => "t x=x"
+  bindings(), "let let"      => "a=x"
+  bindings(), "let a # hi"   => "\n=x"
+  bindings(), "let a=b # hi" => ""
+  angles(), "<"              => "<<"
+  angles(), "< "             => "<a"
+  angles(), "< <a"           => ""
+  slashes(), "a /* b"        => "*/"
+}
+
+test "an ending has no gaps where none are needed" {
+  expect ending(
+    TextGrammar.new(`s = name ("," name)*`, [("name", "x")], [("name", "[a-z]+")]),
+    "ab,",
+  ) == "x"
+}
+
+test "a valid text isn't complete if its last token could become skipped text, but can finish" {
+  var input = fed(slashes(), "a/")
+  expect input.ending() == "**/" and not input.is_complete()
+  input.finish()
+  expect input.ending() == "" and input.is_complete()
+}
+
+test "the completion leaves out the open token" {
+  expect fed(json(), `{"na`).completion().map(token => token.kind) == [":", "null", "}"]
 }

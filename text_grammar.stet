@@ -3,6 +3,8 @@ import ./grammar { Grammar, default_max_nodes, default_max_table_size }
 import ./grammar/errors { GrammarError, Problem }
 import ./grammar/kinds { Kind }
 import ./text/automaton { Automaton, start }
+import ./text/characters { Code, code_of }
+import ./text/gaps { gap }
 import ./text/parting { find_clash }
 import ./text/patterns { Outcome, Patterns }
 
@@ -10,7 +12,11 @@ import ./text/patterns { Outcome, Patterns }
 pub type TextGrammar {
   internal readonly grammar: Grammar,
   internal readonly machine: Frozen<Automaton>,
+  spellings: Frozen<List<Spelling>>,
 }
+
+// The first character of a kind's placeholder, and the state after its last.
+type Spelling { first: Code, state: Size }
 
 // Each of `patterns` is a kind of token with its pattern, in the notation that README.md describes,
 // and any other kind matches just its name. `skipped` has the patterns for what may come between
@@ -28,13 +34,15 @@ pub fn TextGrammar.new(
   room = max_table_size - grammar.tables.guides.size * grammar.kinds().size
   machine = Automaton.new(all, room) catch _ { fail error(:table_too_large(max_table_size)) }
 
-  for number, kind in grammar.kinds() { check_placeholder(machine, number, kind) }
+  var spellings = List<Spelling>()
+  for number, kind in grammar.kinds() { spellings.push(read_placeholder(machine, number, kind)) }
+
   if find_clash(grammar.tables, machine) is some(clash) {
     piece = clash.piece.kind().map(kind => copy grammar.kind(kind).name)
     fail error(:inseparable(piece, grammar.kind(clash.next_kind).name))
   }
 
-  TextGrammar { grammar, machine: Frozen.of(machine) }
+  TextGrammar { grammar, machine: Frozen.of(machine), spellings: Frozen.of(spellings) }
 }
 
 // They're added in the order in which they win a tie.
@@ -64,14 +72,23 @@ fn add_pattern(edit all: Patterns, pattern: Str, outcome: Outcome) {
   all.add(pattern, outcome) catch malformed { fail error(:bad_pattern(pattern, malformed.why)) }
 }
 
-fn check_placeholder(machine: Automaton, number: Size, kind: Kind) {
-  if not kind.placeholder.is_empty()
+fn read_placeholder(machine: Automaton, number: Size, kind: Kind) -> Spelling {
+  if kind.placeholder.value.chars.first() is some(first)
       and machine.walk(start, kind.placeholder.value) is some(state)
       and machine.state(state).outcome == :token(number) {
-    return
+    return Spelling { first: code_of(first), state }
   }
 
   fail error(:bad_placeholder(kind.name))
 }
 
 fn error(take problem: Problem) -> GrammarError { GrammarError { problem, position: none } }
+
+// Returns the skipped text to put before a kind's placeholder. `state` is that of the piece before,
+// or the start if there's none, and it becomes that of the placeholder.
+internal fn TextGrammar.gap_before(self, kind: Size, edit state: Size) -> Text {
+  spelling = @spellings.get(kind) else panic("each kind has a placeholder")
+  before = replace(edit state, spelling.state)
+  if before == start { return "" }
+  gap(@machine, before, spelling.first) else panic("a grammar with a clash is refused")
+}

@@ -100,3 +100,32 @@ pub fn Reader.expected(self) -> List<Size> {
   prospects = @rules.machine.state(state).prospects.filter(prospect => @allows(prospect.outcome))
   prospects.filter_map(prospect => prospect.outcome.kind()).sorted()
 }
+
+// How an open piece is completed: the text to add, the state after that, and the piece's kind if
+// it's then a token.
+pub data Rest { text: Text, state: Size, kind: Size? }
+
+// Returns the rest that gives the whole text the fewest tokens, then the shortest, then the lowest.
+pub fn Reader.rest(self) -> Rest {
+  if @state == start { return Rest { text: "", state: start, kind: none } }
+
+  machine = @rules.machine.value
+  options = machine.state(@state).prospects.filter_map(prospect => {
+    kind = prospect.outcome.kind()
+    count = (try @shortfall_after(kind)) + if kind is none { 0 } else { 1 }
+    (prospect.outcome, count)
+  })
+
+  fewest = options.map(((_, count)) => count).min()
+  goals = options.filter(((_, count)) => count == fewest).map(((outcome, _)) => outcome)
+  text = machine.shortest_rest(@state, Set.of(goals))
+  state = machine.walk(@state, text) else panic("a rest extends its piece")
+  Rest { text, state, kind: machine.state(state).outcome?.kind() }
+}
+
+// Returns the fewest tokens that end the text after a token of this kind, or with none, after
+// skipped text. It's none if that can't come next.
+pub fn Reader.shortfall_after(self, kind: Size?) -> Size? {
+  number = kind else return @recognizer.shortfall()
+  @recognizer.after(@rules.grammar.tables, number)?.shortfall()
+}
