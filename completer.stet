@@ -50,7 +50,7 @@ pub type Completer {
   internal readonly grammar: Grammar,
   parser: Parser,
   builder: Builder,
-  finals: SharedList<Entry>,
+  internal readonly finals: SharedList<Entry>,
   pub readonly is_finished: Bool = false,
 
   // The tokens that have been accepted.
@@ -190,6 +190,7 @@ pub fn Completer.snapshot(self) -> Snapshot {
   claim identical(result.grammar, @grammar) and result.finals.items == @finals.items
   claim tokens_in(@grammar, result.finals.items) == @typed
   claim tokens_in(@grammar, result.others) == @completion()
+  claim result.open_token is none
   claim if @is_finished { result.final_count() == result.node_count() }
   claim result.node_count() <= (@typed.size + 1) * @grammar.tables.max_nodes
 

@@ -18,8 +18,12 @@ pub type Snapshot {
   internal readonly grammar: Grammar,
   internal readonly finals: SharedList<Entry>,
   internal readonly others: List<Entry>,
+  internal readonly open_token: OpenToken? = none,
 }
   claim is_parse_tree(@grammar, @entries()) and @entries().size <= 1 << 56
+
+// A token of raw text that hasn't ended, and how many of its bytes were typed.
+internal data OpenToken { id: Size, typed_size: Size }
 
 internal spec fn Snapshot.entries(self) -> [Entry] { @finals.items + @others }
 
@@ -32,6 +36,24 @@ internal fn assemble(
   proved require finals.items.size + others.size <= 1 << 56
 
   Snapshot { grammar, finals, others }
+}
+
+// Returns the same tree with only the earlier nodes final. The one token since those becomes open.
+internal fn Snapshot.reopened(take self, earlier: SharedList<Entry>, typed_size: Size) -> Snapshot {
+  proved require earlier.items.is_prefix_of(@finals.items)
+
+  claim identical(result.grammar, old @grammar) and result.entries() == (old self).entries()
+  claim result.finals.items == earlier.items
+
+  var others = List<Entry>(), open_token: OpenToken? = none
+  for id in earlier.count()..@final_count() {
+    invariant earlier.items + others == @finals.items[..id]
+
+    others.push(@finals.at(id))
+    if @finals.at(id) is :token(_, _) { open_token = OpenToken { id, typed_size } }
+  }
+
+  Snapshot { grammar: @grammar, finals: earlier, others: others + @others, open_token }
 }
 
 pub fn Snapshot.node_count(self) -> Size {
@@ -94,7 +116,10 @@ pub fn Node.label(self) -> Label {
 
   final_count = @snapshot.final_count()
   if @id < final_count { return :final }
-  if @snapshot.first_within(@id) < final_count { :growing } else { :invented }
+
+  first = @snapshot.first_within(@id)
+  has_open_token = @snapshot.open_token is some(open) and first <= open.id <= @id
+  if first < final_count or has_open_token { :growing } else { :invented }
 }
 
 // Returns a rule's name, or a token's kind.
@@ -118,6 +143,15 @@ pub fn Node.token_text(self) -> Str? {
   claim (result is none) == (@symbol() is :rule(_))
 
   if @snapshot.entry(@id) is :token(_, text) { text.value } else { none }
+}
+
+// Returns how many bytes at the start of a token's text were typed, or none if this is a rule.
+pub fn Node.typed_size(self) -> Size? {
+  claim never panics
+
+  text = try @token_text()
+  if @label() == :final { return text.size }
+  if @snapshot.open_token is some(open) and open.id == @id { open.typed_size } else { 0 }
 }
 
 pub fn Node.children(self) -> List<Node> {

@@ -1,5 +1,5 @@
 // Takes raw text, in chunks that may stop inside a token, and passes its tokens on to a Completer.
-import ./completer { Completer, Refusal, Token }
+import ./completer { Completer, Refusal, Snapshot, Token }
 import ./text/reader { Lexeme, Reader }
 import ./text_grammar { TextGrammar }
 
@@ -60,6 +60,8 @@ pub fn TextCompleter.finish(edit self) fails TextRefusal {
 fn TextCompleter.add(edit self, token: Lexeme) { push(edit @tokens, token.kind, token.text) }
 
 fn push(edit tokens: Completer, kind: Size, text: Str) {
+  claim tokens.continues(old tokens)
+
   tokens.push(tokens.grammar.kind(kind).name, text) catch _ {
     panic("the reader only gives tokens that can come next")
   }
@@ -98,4 +100,16 @@ pub fn TextCompleter.ending(self) -> Text {
   }
 
   ending
+}
+
+// Returns the tree of the input followed by its ending. Later chunks don't affect it. The time that
+// it takes depends on how much is unfinished, which includes the open token's text.
+pub fn TextCompleter.snapshot(self) -> Snapshot {
+  rest = @reader.rest()
+  kind = rest.kind else return @tokens.snapshot()
+
+  typed = @reader.piece_text()
+  var trial = copy @tokens
+  push(edit trial, kind, typed + rest.text)
+  trial.snapshot().reopened(@tokens.finals, typed.size)
 }

@@ -112,3 +112,32 @@ test "a valid text isn't complete if its last token could become skipped text, b
 test "the completion leaves out the open token" {
   expect fed(json(), `{"na`).completion().map(token => token.kind) == [":", "null", "}"]
 }
+
+fn tree(input: TextCompleter) -> Text { "{input.snapshot().root()}" }
+
+test "an open token is growing, and ends as soon as nothing could extend it" {
+  var input = fed(json(), "[12")
+  expect tree(input) == "~value(~array('[' ~value(~'12') +']'))"
+  expect input.snapshot().final_count() == 1
+  input.feed("3]")
+  expect tree(input) == "value(array('[' value('123') ']'))"
+}
+
+test "a token that could go on is growing until the input is finished" {
+  var input = fed(json(), "12")
+  expect input.is_complete() and tree(input) == "~value(~'12')"
+  input.finish()
+  expect tree(input) == "value('12')"
+}
+
+test "an open token makes nothing before it final" {
+  rules = TextGrammar.new(`s = t e "end"  t = "1"+  e = "2"?`)
+  expect tree(fed(rules, "1e")) == "~s(~t('1') +e() ~'end')"
+  expect tree(fed(rules, "1end")) == "s(t('1') e() 'end')"
+}
+
+test "a token says how much of it was typed" {
+  now = fed(json(), `{"é":"é`).snapshot()
+  expect now.root().tokens().map(token => token.typed_size()) == [1, 4, 1, 3, 0]
+  expect now.root().typed_size() is none
+}
