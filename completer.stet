@@ -16,6 +16,7 @@ import ./text_grammar
 import ./tree/builder { Builder, add_counts }
 import ./tree/entries { Entry, spelled, tokens_in }
 import ./tree/shared_list { SharedList }
+import ./tree/spans
 
 pub type Grammar = grammar.Grammar
 pub type GrammarError = errors.GrammarError
@@ -23,6 +24,7 @@ pub type GrammarProblem = errors.Problem
 pub type Snapshot = snapshot.Snapshot
 pub type Node = snapshot.Node
 pub type Label = snapshot.Label
+pub type Span = spans.Span
 pub type Token = kinds.Token
 pub type TextGrammar = text_grammar.TextGrammar
 pub type TextCompleter = text_completer.TextCompleter

@@ -8,6 +8,7 @@ import ./tree/entries {
   symbol_of, token_in, tokens_in,
 }
 import ./tree/shared_list { SharedList }
+import ./tree/spans { Span, Spans }
 
 // A final node is the same in every later snapshot. A growing one has some of the input, and more
 // could join it. An invented one has none of the input, and may be gone from the next snapshot.
@@ -18,7 +19,10 @@ pub type Snapshot {
   internal readonly grammar: Grammar,
   internal readonly finals: SharedList<Entry>,
   internal readonly others: List<Entry>,
+
+  // Only raw text has these.
   internal readonly open_token: OpenToken? = none,
+  internal readonly spans: Spans? = none,
 }
   claim is_parse_tree(@grammar, @entries()) and @entries().size <= 1 << 56
 
@@ -54,6 +58,10 @@ internal fn Snapshot.reopened(take self, earlier: SharedList<Entry>, typed_size:
   }
 
   Snapshot { grammar: @grammar, finals: earlier, others: others + @others, open_token }
+}
+
+internal fn Snapshot.with_spans(take self, take all: Spans) -> Snapshot {
+  Snapshot { ..self, spans: all }
 }
 
 pub fn Snapshot.node_count(self) -> Size {
@@ -152,6 +160,15 @@ pub fn Node.typed_size(self) -> Size? {
   text = try @token_text()
   if @label() == :final { return text.size }
   if @snapshot.open_token is some(open) and open.id == @id { open.typed_size } else { 0 }
+}
+
+// Returns where this node's tokens are in the input followed by its ending. It's none if the node
+// has no tokens, or the input isn't raw text.
+pub fn Node.span(self) -> Span? {
+  claim never panics
+  claim terminates
+
+  @snapshot.spans?.between(@snapshot.first_within(@id), @id)
 }
 
 pub fn Node.children(self) -> List<Node> {

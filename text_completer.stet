@@ -1,7 +1,9 @@
 // Takes raw text, in chunks that may stop inside a token, and passes its tokens on to a Completer.
 import ./completer { Completer, Refusal, Snapshot, Token }
-import ./text/reader { Lexeme, Reader }
+import ./text/reader { Lexeme, Reader, Rest }
 import ./text_grammar { TextGrammar }
+import ./tree/builder { add_counts }
+import ./tree/spans { Span, Spans }
 
 // Why a chunk, or the end of the input, was refused. `unexpected` has the offset of the first
 // impossible character, and `cut_short` that of a piece that can't end where the input does.
@@ -24,11 +26,16 @@ pub type TextCompleter {
 
   // It has the tokens that have ended, so the open piece makes nothing final.
   tokens: Completer,
+  spans: Spans,
   pub readonly is_finished: Bool = false,
 }
 
 pub fn TextCompleter.new(rules: TextGrammar) -> TextCompleter {
-  TextCompleter { reader: Reader.new(rules), tokens: Completer.new(rules.grammar) }
+  TextCompleter {
+    reader: Reader.new(rules),
+    tokens: Completer.new(rules.grammar),
+    spans: Spans.new(),
+  }
 }
 
 // Adds a chunk. If no valid text could go on with all of it, this fails and changes nothing.
@@ -57,7 +64,15 @@ pub fn TextCompleter.finish(edit self) fails TextRefusal {
   self = trial
 }
 
-fn TextCompleter.add(edit self, token: Lexeme) { push(edit @tokens, token.kind, token.text) }
+fn TextCompleter.add(edit self, token: Lexeme) {
+  first_new = @tokens.finals.count()
+  push(edit @tokens, token.kind, token.text)
+
+  span = Span { start: token.offset, end: add_counts(token.offset, token.text.size) }
+  for id in first_new..@tokens.finals.count() {
+    if @tokens.finals.at(id) is :token(_, _) { @spans.add(id, span) }
+  }
+}
 
 fn push(edit tokens: Completer, kind: Size, text: Str) {
   claim tokens.continues(old tokens)
@@ -106,6 +121,25 @@ pub fn TextCompleter.ending(self) -> Text {
 // it takes depends on how much is unfinished, which includes the open token's text.
 pub fn TextCompleter.snapshot(self) -> Snapshot {
   rest = @reader.rest()
+  shown = @tree(rest)
+  var all = copy @spans, end = add_counts(@reader.size(), rest.text.size), state = rest.state
+  for at, entry in shown.others {
+    :token(kind, text) = entry else continue
+    id = shown.final_count() + at
+    if shown.open_token?.id == id {
+      all.add(id, Span { start: @reader.piece_offset, end })
+    } else {
+      start = add_counts(end, @reader.rules.gap_before(kind, edit state).size)
+      end = add_counts(start, text.size)
+      all.add(id, Span { start, end })
+    }
+  }
+
+  shown.with_spans(all)
+}
+
+// Returns a snapshot without its spans.
+fn TextCompleter.tree(self, rest: Rest) -> Snapshot {
   kind = rest.kind else return @tokens.snapshot()
 
   typed = @reader.piece_text()

@@ -141,3 +141,43 @@ test "a token says how much of it was typed" {
   expect now.root().tokens().map(token => token.typed_size()) == [1, 4, 1, 3, 0]
   expect now.root().typed_size() is none
 }
+
+fn token_at(now: Snapshot, position: Size) -> Text {
+  token = now.root().tokens()[position]
+  span = token.span() else return "no span"
+  "{token} from {span.start} to {span.end}, {token.typed_size() else 0} typed"
+}
+
+test "spans count bytes in the input and its ending, however the input is cut" {
+  is_cut_up = each(false, true)
+  var input = TextCompleter.new(json()), shown = List<Snapshot>()
+  for chunk in [`{"na`, `me": [tr`] {
+    pieces: List<Text> = if is_cut_up {
+      chunk.char_list().flat_map(c => ["{c}", ""])
+    } else {
+      [chunk]
+    }
+
+    for piece in pieces { input.feed(piece) }
+    shown.push(input.snapshot())
+  }
+
+  expect input.ending() == "ue]}"
+  expect token_at(shown[0], 1) == `~'"na"' from 1 to 5, 3 typed`
+  expect token_at(shown[1], 1) == `'"name"' from 1 to 7, 6 typed`
+  expect token_at(shown[1], 4) == "~'true' from 10 to 14, 2 typed"
+  expect shown[1].root().span() == Span { start: 0, end: 16 }
+}
+
+test "a span leaves out the skipped text around it, whether that's typed or invented" {
+  now = fed(bindings(), " let # é").snapshot()
+  expect token_at(now, 1) == "+'x' from 10 to 11, 0 typed"
+  expect now.root().span() == Span { start: 1, end: 13 }
+}
+
+test "a node has no span if it has no tokens, or they were given whole" {
+  rules = TextGrammar.new(`s = e "a" e "b" e  e = ()`)
+  now = fed(rules, "a").snapshot()
+  expect now.root().children().map(child => child.span()?.end) == [none, 1, none, 2, none]
+  expect Completer.new(rules.grammar).snapshot().root().span() is none
+}
