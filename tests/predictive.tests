@@ -9,9 +9,14 @@ const nothing = ""
 const end = "$"
 
 // A rule that isn't used has no followers.
-type Sets { first: List<Set<Text>>, followers: List<Set<Text>>, has_conflict: Bool = false }
+type Sets {
+  first: List<Set<Text>>,
+  followers: List<Set<Text>>,
+  after_kind: Map<Text, Set<Text>> = Map(),
+  has_conflict: Bool = false,
+}
 
-fn is_usable(rules: [Pattern]) -> Bool {
+fn sets_of(rules: [Pattern]) -> Sets {
   empty = List.filled(rules.size, Set<Text>())
   var sets = Sets { first: empty, followers: empty }
   sets.followers[0].add(end)
@@ -22,9 +27,15 @@ fn is_usable(rules: [Pattern]) -> Bool {
       if not sets.followers[rule].is_empty() { sets.visit(pattern, copy sets.followers[rule]) }
     }
 
-    if sets == before { break }
+    if sets == before { return sets }
   }
+}
 
+// Returns the kinds that can come straight after each kind that the rules use.
+pub fn kind_followers(rules: [Pattern]) -> Map<Text, Set<Text>> { sets_of(rules).after_kind }
+
+fn is_usable(rules: [Pattern]) -> Bool {
+  sets = sets_of(rules)
   for rule, followers in sets.followers {
     if not followers.is_empty() and not can_end(rules, rule) { return false }
   }
@@ -59,7 +70,7 @@ fn Sets.first_of(self, pattern: Pattern) -> Set<Text> {
 // `next` is what can follow the pattern.
 fn Sets.visit(edit self, pattern: Pattern, next: Set<Text>) {
   match pattern {
-    :token(_) => {}
+    :token(kind) => @after_kind.get_or_insert(kind, Set()).add_all(next)
     :rule(rule) => @followers[rule].add_all(next)
     :sequence(parts) => for at, part in parts {
       @visit(part, followed_by(@first_of(:sequence(parts[at + 1..])), next))

@@ -1,0 +1,226 @@
+// Compares raw text with its model, on random grammars, patterns and chunks.
+import completer { GrammarError, Label, Snapshot, Span, TextCompleter, TextGrammar }
+import random
+import ./languages { fed }
+import ./model { Pattern, kinds, notation }
+import ./samples { random_sample }
+import ./text_model {
+  Language, Leftovers, Piece, alphabet, can_be_empty, extensions, skipped, winner,
+}
+
+// Tokens and skipped text share a few characters, so that they often overlap.
+const token_characters: List<Text> = ["a", "a", "a", "b", "b", "b", "é", "é", " "]
+const skipped_characters: List<Text> = [" ", " ", "\n", "\n", "\n", "a", "é"]
+
+fn random_pattern(edit rng: random.Rng, characters: [Text], depth: Int) -> Pattern {
+  if depth == 0 { return :token(characters[rng.below(characters.size)]) }
+
+  parts = List.filled_by(2, _ => random_pattern(edit rng, characters, depth - 1))
+  match rng.below(9) {
+    0..=3 => :sequence(parts)
+    4 => :choice(parts)
+    5 => :optional(parts[0])
+    6 => :star(parts[0])
+    7 => :plus(parts[0])
+    else => parts[0]
+  }
+}
+
+fn nonempty_pattern(edit rng: random.Rng, characters: [Text]) -> Pattern {
+  loop {
+    pattern = random_pattern(edit rng, characters, 1 + rng.below(3))
+    if not can_be_empty(pattern) { return pattern }
+  }
+}
+
+fn written(pattern: Pattern) -> Text {
+  match pattern {
+    :token(c) => c
+    :rule(_) => panic("a pattern for text has no rules")
+    :sequence(parts) => parts.map(part => written(part)).join("")
+    :choice([:token(a), :token(b)]) => "[{a}{b}]"
+    :choice(parts) => "({parts.map(part => written(part)).join("|")})"
+    :optional(part) => "{item(part)}?"
+    :star(part) => "{item(part)}*"
+    :plus(part) => "{item(part)}+"
+  }
+}
+
+fn item(pattern: Pattern) -> Text {
+  if pattern is :token(_) | :choice(_) { written(pattern) } else { "({written(pattern)})" }
+}
+
+// Returns a grammar that's accepted, and checks the verdict on each one that it tries.
+fn random_language(edit rng: random.Rng) -> (Language, TextGrammar) {
+  rules = random_sample(edit rng).rules
+  loop {
+    names = kinds.reversed().filter(_ => rng.below(3) > 0)
+    given = names.map(name => (name, nonempty_pattern(edit rng, token_characters)))
+    plain = kinds.filter(name => not names.has(name)).map(name => (name, Pattern.token(name)))
+    blanks = List.filled_by(
+      rng.below(3),
+      _ => (Text(skipped), nonempty_pattern(edit rng, skipped_characters)),
+    )
+    var language = Language { rules, patterns: plain + given + blanks }
+    for (text, left) in extensions(language.patterns) {
+      if winner(left) is some(kind) and kind != skipped { language.placeholders[kind] = text }
+    }
+
+    if language.placeholders.size < kinds.size { continue }
+
+    grammar = built(language, given, blanks) catch e {
+      expect e.problem is :inseparable(_, _) and not language.can_always_part()
+      continue
+    }
+
+    expect language.can_always_part()
+    return (language, grammar)
+  }
+}
+
+fn built(language: Language, given: Leftovers, blanks: Leftovers) -> TextGrammar
+    fails GrammarError {
+  patterns = given.map(((kind, pattern)) => (kind, written(pattern)))
+  blank_patterns = blanks.map(((_, pattern)) => written(pattern))
+  TextGrammar.new(
+    notation(language.rules),
+    kinds.map(kind => (kind[..], language.placeholders[kind][..])),
+    patterns.map(((kind, pattern)) => (kind[..], pattern[..])),
+    blank_patterns.map(pattern => pattern[..]),
+  )
+}
+
+// All that a caller can see of a node, apart from its descendants, which are checked by their ids.
+data Facts {
+  name: Text,
+  text: Text?,
+  typed: Size?,
+  label: Label,
+  span: Span?,
+  children: List<Size>,
+}
+
+fn facts(snapshot: Snapshot) -> List<Facts> {
+  List.filled_by(snapshot.node_count(), id => {
+    node = snapshot.node(id) else panic("the ids have no gaps")
+    children = node.children().map(child => child.id)
+    Facts {
+      name: node.name(),
+      text: node.token_text(),
+      typed: node.typed_size(),
+      label: node.label(),
+      span: node.span(),
+      children,
+    }
+  })
+}
+
+fn answers(input: TextCompleter) -> (List<Facts>, Text, List<Text>) {
+  (facts(input.snapshot()), input.ending(), input.expected())
+}
+
+fn check_ending(language: Language, input: TextCompleter, text: Str) {
+  var ending = language.rest(text) else panic("the model accepted the text")
+  tokens = language.tokens(text + ending) else panic("a rest makes its piece whole")
+  expect language.lacks(tokens) == input.completion().size
+
+  for token in input.completion() {
+    last = language.split(text + ending)?.open else panic("the text so far can be read")
+    expect token.text == language.placeholders[token.kind]
+    ending.add((language.gap(last, token.text) else panic("it can be parted")) + token.text)
+  }
+
+  expect input.ending() == ending and input.is_complete() == ending.is_empty()
+  expect language.tokens(text + ending) is some(whole) and language.lacks(whole) == 0
+}
+
+fn check_expected(language: Language, input: TextCompleter, text: Str) {
+  reading = language.split(text) else panic("the model accepted the text")
+  outcomes = extensions(reading.left).filter_map(((_, left)) => winner(left))
+  expect input.expected() == kinds.filter(kind => {
+    (outcomes.has(kind) or outcomes.has(skipped))
+      and language.lacks(reading.tokens + [Piece { kind, text: "", offset: 0 }]) is not none
+  })
+}
+
+fn check_snapshot(language: Language, input: TextCompleter, text: Str) {
+  now = input.snapshot()
+  whole = language.tokens(text + input.ending()) else panic("the ending was checked")
+  ended_count = language.split(text)?.tokens.size else panic("the model accepted the text")
+  expect now.root().tokens().size == whole.size
+  for at, node in now.root().tokens() {
+    token = whole[at]
+    typed = (text.size - token.offset).clamp(0, token.text.size)
+    expect node.name() == token.kind
+      and node.token_text() == token.text
+      and node.typed_size() == typed
+    expect node.span() == Span { start: token.offset, end: token.offset + token.text.size }
+    expect node.label()
+      == if at < ended_count { :final } else if typed > 0 { :growing } else { :invented }
+  }
+
+  for id in 0..now.node_count() {
+    node = now.node(id) else panic("the ids have no gaps")
+    spans = node.tokens().filter_map(token => token.span())
+    expect node.span()?.start == spans.first()?.start and node.span()?.end == spans.last()?.end
+    if node.label() != :final {
+      expect (node.label() == :growing) == node.tokens().any(token => token.label() != :invented)
+    }
+  }
+}
+
+fn check_finish(language: Language, take input: TextCompleter, text: Str) {
+  before = answers(input)
+  if language.tokens(text) is some(tokens) and language.lacks(tokens) == 0 {
+    expect input.finish() succeeds
+    nodes = facts(input.snapshot())
+    finals = before.0.filter(node => node.label == :final)
+    expect nodes.all(node => node.label == :final) and nodes.first_items(finals.size) == finals
+    expect nodes.filter_map(node => node.text) == tokens.map(token => token.text)
+    expect input.ending() == ""
+  } else {
+    expect input.finish() fails _
+    expect answers(input) == before
+  }
+}
+
+fn first_impossible(language: Language, take text: Text, chunk: Str) -> Int? {
+  for c in chunk.chars {
+    if language.rest("{text}{c}") is none { return text.size }
+    text.push_char(c)
+  }
+
+  none
+}
+
+fn refused_at(edit input: TextCompleter, chunk: Str) -> Int? {
+  input.feed(chunk) catch :unexpected(offset) { return offset }
+  none
+}
+
+test "raw text is read, refused and completed as the model says" (seed: u64) {
+  set_time_limit(120s)
+  var rng = random.new(seed)
+  (language, grammar) = random_language(edit rng)
+  var input = TextCompleter.new(grammar), text = "", is_new = true
+  for _ in 0..60 {
+    before = answers(input)
+    if is_new {
+      check_ending(language, input, text)
+      check_expected(language, input, text)
+      check_snapshot(language, input, text)
+      check_finish(language, input, text)
+      check_finish(language, fed(grammar, text + input.ending()), text + input.ending())
+      expect answers(fed(grammar, text)) == before
+    }
+
+    chunk = List.filled_by(1 + rng.below(5) / 3, _ => alphabet[rng.below(alphabet.size)]).join("")
+    offset = refused_at(edit input, chunk)
+    expect offset == first_impossible(language, text, chunk)
+    is_new = offset is none
+    if is_new { text.add(chunk) } else { expect answers(input) == before }
+
+    finals = before.0.filter(node => node.label == :final)
+    expect facts(input.snapshot()).first_items(finals.size) == finals
+  }
+}
