@@ -3,6 +3,7 @@ import ./completer { Completer, Refusal, Snapshot, Token }
 import ./text/reader { Lexeme, Reader, Rest }
 import ./text_grammar { TextGrammar }
 import ./tree/builder { add_counts }
+import ./tree/shared_list { SharedList }
 import ./tree/spans { Span, Spans }
 
 // Why a chunk, or the end of the input, was refused. `unexpected` has the offset of the first
@@ -24,6 +25,9 @@ pub TextRefusal is Shown {
 pub type TextCompleter {
   reader: Reader,
 
+  // The open piece's bytes, which copies share.
+  piece: SharedList<u8>,
+
   // It has the tokens that have ended, so the open piece makes nothing final.
   tokens: Completer,
   spans: Spans,
@@ -33,6 +37,7 @@ pub type TextCompleter {
 pub fn TextCompleter.new(rules: TextGrammar) -> TextCompleter {
   TextCompleter {
     reader: Reader.new(rules),
+    piece: SharedList.new(),
     tokens: Completer.new(rules.grammar),
     spans: Spans.new(),
   }
@@ -43,12 +48,11 @@ pub fn TextCompleter.feed(edit self, chunk: Str) fails TextRefusal {
   claim if fails { identical(self, old self) }
   claim if old @is_finished { fails }
 
-  if @is_finished { fail :unexpected(@reader.size()) }
+  if @is_finished { fail :unexpected(@reader.piece.end) }
 
   var trial = copy @reader
   ended = trial.read(chunk) catch impossible { fail :unexpected(impossible.offset) }
-  @reader = trial
-  for token in ended { @add(token) }
+  @accept(chunk, ended, trial)
 }
 
 // Ends the open piece, and says that the input is over, which makes every node final, and refuses
@@ -56,21 +60,45 @@ pub fn TextCompleter.feed(edit self, chunk: Str) fails TextRefusal {
 pub fn TextCompleter.finish(edit self) fails TextRefusal {
   claim if succeeds { @is_finished } else { identical(self, old self) }
 
-  var trial = copy self
-  ended = trial.reader.close() else fail :cut_short(@reader.piece_offset)
-  for token in ended { trial.add(token) }
-  trial.tokens.finish() catch _ { fail :incomplete(trial.expected()) }
-  trial.is_finished = true
-  self = trial
+  var trial = copy @reader, ended = List<Lexeme>()
+  if not trial.end_piece(edit ended) { fail :cut_short(@reader.piece.start) }
+  if trial.shortfall_after(none) != 0 { fail :incomplete(@names(trial.expected())) }
+
+  @accept("", ended, trial)
+  @tokens.finish() catch _ { panic("the reader knows when the tokens are valid") }
+  @is_finished = true
 }
 
-fn TextCompleter.add(edit self, token: Lexeme) {
-  first_new = @tokens.finals.count()
-  push(edit @tokens, token.kind, token.text)
+// Moves on to a reader that has had this chunk, and has ended these tokens.
+fn TextCompleter.accept(edit self, chunk: Str, ended: [Lexeme], take next: Reader) {
+  for token in ended {
+    earlier = if token.span.start < @reader.piece.end { @piece.list() } else { List<u8>() }
+    @add(token, to_text(earlier + @part_of(chunk, token.span)))
+  }
 
-  span = Span { start: token.offset, end: add_counts(token.offset, token.text.size) }
+  if next.piece.start != @reader.piece.start { @piece = SharedList.new() }
+  @piece.append(@part_of(chunk, next.piece))
+  @reader = next
+}
+
+// Returns the bytes of a span that are in the chunk that's being accepted.
+fn TextCompleter.part_of(self, chunk: Str, span: Span) -> [u8] {
+  from chunk
+
+  offset = @reader.piece.end
+  chunk.bytes.slice(max(span.start, offset) - offset, span.end - offset)
+    else panic("a piece ends in the chunk that was read")
+}
+
+fn to_text(take bytes: List<u8>) -> Text {
+  bytes.into_text() else panic("a piece has whole characters")
+}
+
+fn TextCompleter.add(edit self, token: Lexeme, text: Str) {
+  first_new = @tokens.finals.count()
+  push(edit @tokens, token.kind, text)
   for id in first_new..@tokens.finals.count() {
-    if @tokens.finals.at(id) is :token(_, _) { @spans.add(id, span) }
+    if @tokens.finals.at(id) is :token(_, _) { @spans.add(id, token.span) }
   }
 }
 
@@ -84,8 +112,11 @@ fn push(edit tokens: Completer, kind: Size, text: Str) {
 
 // Returns the kinds that the open token could have, or the next token if none need be open.
 pub fn TextCompleter.expected(self) -> List<Text> {
-  if @is_finished { return [] }
-  @reader.expected().map(kind => copy @tokens.grammar.kind(kind).name)
+  if @is_finished { [] } else { @names(@reader.expected()) }
+}
+
+fn TextCompleter.names(self, kinds: [Size]) -> List<Text> {
+  kinds.map(kind => copy @tokens.grammar.kind(kind).name)
 }
 
 // Whether the ending is empty. More text may still be accepted.
@@ -122,12 +153,12 @@ pub fn TextCompleter.ending(self) -> Text {
 pub fn TextCompleter.snapshot(self) -> Snapshot {
   rest = @reader.rest()
   shown = @tree(rest)
-  var all = copy @spans, end = add_counts(@reader.size(), rest.text.size), state = rest.state
+  var all = copy @spans, end = add_counts(@reader.piece.end, rest.text.size), state = rest.state
   for at, entry in shown.others {
     :token(kind, text) = entry else continue
     id = shown.final_count() + at
     if shown.open_token?.id == id {
-      all.add(id, Span { start: @reader.piece_offset, end })
+      all.add(id, Span { start: @reader.piece.start, end })
     } else {
       start = add_counts(end, @reader.rules.gap_before(kind, edit state).size)
       end = add_counts(start, text.size)
@@ -142,7 +173,7 @@ pub fn TextCompleter.snapshot(self) -> Snapshot {
 fn TextCompleter.tree(self, rest: Rest) -> Snapshot {
   kind = rest.kind else return @tokens.snapshot()
 
-  typed = @reader.piece_text()
+  typed = to_text(@piece.list())
   var trial = copy @tokens
   push(edit trial, kind, typed + rest.text)
   trial.snapshot().reopened(@tokens.finals, typed.size)

@@ -1,6 +1,7 @@
 // Memory stays in proportion to what the caller gives. A test fails if it goes over its limit.
-import completer { Completer, Grammar, Snapshot }
+import completer { Completer, Grammar, GrammarError, Snapshot, TextCompleter, TextGrammar }
 import tasks
+import ./languages { fed, json }
 
 fn is_accepted_within(bytes: Int, rules: Str) -> Bool {
   tasks.isolated(limits: tasks.Limits { memory: bytes }, () => {
@@ -130,4 +131,34 @@ test "a grammar with very many kinds takes little memory, or is refused before i
 
   rules = `s = "a"` + List.filled_by(10_000, i => piece.replace("N", "{i}")).join("")
   expect is_accepted_within(1000 * rules.size, rules) succeeds
+}
+
+test "a long open piece isn't duplicated by a copy, a chunk, a refusal or an ending" {
+  start = fed(json(), `["` + "x".repeat(2_000_000))
+  count = tasks.isolated(limits: tasks.Limits { memory: 1 << 20 }, () => {
+    var input = copy start, past = List<TextCompleter>()
+    for _ in 0..300 {
+      past.push(input)
+      input.feed("x")
+      expect input.feed(`"]?`) fails :unexpected(_)
+      expect input.finish() fails :cut_short(1)
+      expect input.ending() == `"]`
+    }
+
+    past.size
+  })
+
+  expect count == 300
+}
+
+test "a pattern with too many states is refused before it takes more than its limit allows" {
+  tail =
+    each("[ab]".repeat(40), "[ab]".repeat(20) + "[ab]?".repeat(300), "[abdfhjlnprt]".repeat(40))
+  tasks.isolated(limits: tasks.Limits { memory: 17 * 300_000 }, () => {
+    expect TextGrammar.new(
+      `s = "x"`,
+      skipped: ["[ab]*a" + tail],
+      max_table_size: 300_000,
+    ) fails GrammarError { problem: :table_too_large(_), .. }
+  })
 }

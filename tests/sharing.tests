@@ -1,6 +1,7 @@
 // Copies share their grammar, their final nodes and their texts, even when they're on other cores.
-import completer { Completer, Grammar }
+import completer { Completer, Grammar, TextCompleter }
 import cores
+import ./languages { fed, json }
 
 fn typed_after(take completer: Completer, text: Str) -> Text {
   for _ in 0..600 { completer.push("a", text) }
@@ -15,4 +16,18 @@ test "copies that grow at the same time don't affect each other or their origina
   expect cores.map(texts, text => typed_after(original, text))
     == texts.map(text => "-".repeat(600) + text.repeat(600))
   expect original.snapshot().final_count() == 600
+}
+
+fn tree_after(take input: TextCompleter, chunk: Str) -> Text {
+  for _ in 0..600 { input.feed(chunk) }
+  "{input.snapshot().root()}"
+}
+
+test "copies that extend one open token at the same time don't affect each other" {
+  typed = "-".repeat(600)
+  original = fed(json(), "\"{typed}")
+
+  chunks = ["", "x", "y", "z"]
+  expect cores.map(chunks, chunk => tree_after(original, chunk))
+    == chunks.map(chunk => "~value(~'\"{typed}{chunk.repeat(600)}\"')")
 }

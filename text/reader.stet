@@ -1,92 +1,76 @@
 // Splits text into pieces as it arrives, and stops at the first character that no valid text has.
 import ../text_grammar { TextGrammar }
 import ../tree/builder { add_counts }
-import ../tree/shared_list { SharedList }
+import ../tree/spans { Span }
 import ./automaton { start }
 import ./characters { code_of }
 import ./patterns { Outcome }
 import ./recognizer { Recognizer }
 
-// A token, and the offset of its first byte.
-pub data Lexeme { kind: Size, text: Text, offset: Size }
+// A token that has been read.
+pub data Lexeme { kind: Size, span: Span }
 
 pub data Impossible { offset: Size }
 
-// A copy costs the same however deep the input and however long the open piece are.
+// It holds none of the text, so trying a chunk on a copy costs the same however deep the input and
+// however long the open piece are.
 pub type Reader {
   pub readonly rules: TextGrammar,
 
   // It has had the tokens before the open piece.
   recognizer: Recognizer,
 
-  // The open piece is empty, and in the start state, if there's none.
-  pub readonly piece_offset: Size = 0,
-  piece: SharedList<u8>,
+  // The open piece ends where the input does. If there's none, it's empty and in the start state.
+  pub readonly piece: Span = Span { start: 0, end: 0 },
   state: Size = start,
 }
 
 pub fn Reader.new(rules: TextGrammar) -> Reader {
-  Reader { rules, recognizer: Recognizer.new(rules.grammar.tables), piece: SharedList.new() }
+  Reader { rules, recognizer: Recognizer.new(rules.grammar.tables) }
 }
-
-// Returns how many bytes have been read.
-pub fn Reader.size(self) -> Size { add_counts(@piece_offset, @piece.count()) }
 
 // Returns the tokens that the chunk ends. A failure leaves the reader partway, so use a copy.
 pub fn Reader.read(edit self, chunk: Str) -> List<Lexeme> fails Impossible {
-  // `fresh` is the chunk's part of the open piece.
-  var ended = List<Lexeme>(), fresh = "", offset = @size()
+  var ended = List<Lexeme>()
   for c in chunk.chars {
-    next = @rules.machine.step(@state, code_of(c)) else {
-      if not @end_piece(edit fresh, edit ended) { fail Impossible { offset } }
-      @rules.machine.step(start, code_of(c)) else fail Impossible { offset }
-    }
-
-    state = @rules.machine.state(next)
-    if next != @state and not state.prospects.any(prospect => @allows(prospect.outcome)) {
-      fail Impossible { offset }
-    }
-
-    is_last = state.edges.is_empty()
-    @state = next
-    fresh.push_char(c)
-    if is_last and not @end_piece(edit fresh, edit ended) { fail Impossible { offset } }
-    offset = add_counts(offset, c.utf8_size())
+    offset = @piece.end
+    if not @read_char(c, edit ended) { fail Impossible { offset } }
   }
 
-  @piece.append(fresh.into_bytes())
   ended
 }
 
-// Ends the open piece where it stands, and returns it if it's a token. This is none if it can't
-// end.
-pub fn Reader.close(edit self) -> List<Lexeme>? {
-  var ended = List<Lexeme>(), fresh = ""
-  if @end_piece(edit fresh, edit ended) { ended } else { none }
+fn Reader.read_char(edit self, c: Char, edit ended: List<Lexeme>) -> Bool {
+  next = @rules.machine.step(@state, code_of(c)) else {
+    if not @end_piece(edit ended) { return false }
+    @rules.machine.step(start, code_of(c)) else return false
+  }
+
+  state = @rules.machine.state(next)
+  if next != @state and not state.prospects.any(prospect => @allows(prospect.outcome)) {
+    return false
+  }
+
+  can_go_on = not state.edges.is_empty()
+  @state = next
+  @piece.end = add_counts(@piece.end, c.utf8_size())
+  can_go_on or @end_piece(edit ended)
 }
 
-// Returns false if there's an open piece, and it isn't a whole match of something that may come
-// next.
-fn Reader.end_piece(edit self, edit fresh: Text, edit ended: List<Lexeme>) -> Bool {
+// Ends the open piece, if there is one. It returns false if that isn't a whole match of something
+// that may come next.
+pub fn Reader.end_piece(edit self, edit ended: List<Lexeme>) -> Bool {
   if @state == start { return true }
 
   outcome = @rules.machine.state(@state).outcome else return false
   if outcome is :token(kind) {
     @recognizer = @recognizer.after(@rules.grammar.tables, kind) else return false
-    ended.push(Lexeme { kind, text: @piece_text() + fresh, offset: @piece_offset })
+    ended.push(Lexeme { kind, span: @piece })
   }
 
-  @piece_offset = add_counts(@size(), fresh.size)
+  @piece.start = @piece.end
   @state = start
-  fresh.clear()
-
-  // Most pieces are within one chunk, and a new list would allocate.
-  if @piece.count() > 0 { @piece = SharedList.new() }
   true
-}
-
-pub fn Reader.piece_text(self) -> Text {
-  @piece.list().into_text() else panic("a piece has whole characters")
 }
 
 fn Reader.allows(self, outcome: Outcome) -> Bool {
