@@ -1,6 +1,8 @@
 // Laws about several calls. This file is only here for its proofs, and users can't import it.
-import ./completer { Completer, Node, Token }
+import ./completer { Completer, Node, TextCompleter, Token }
 import ./snapshot { ids_lead_to_tokens }
+import ./tree/entries { start_of }
+import ./tree/spans { span_is_kept }
 
 // A snapshot's tokens are those that were pushed, which are final, and then the completion, which
 // is invented.
@@ -22,12 +24,16 @@ pub fn shows_input_then_completion(completer: Completer) -> ProofOnly<Bool> {
 }
 
 // All that's below a final node is final, and all that's below an invented node is invented. So no
-// invented node holds a token that was typed, and no final node holds one that wasn't.
+// invented node holds a token that was typed, and no final node holds one that wasn't. No token
+// is growing, except the open token of a raw text.
 pub fn label_covers_descendants(node: Node) -> Bool {
   claim result
 
   label = node.label()
-  if label == :growing { return node.token_text() is none }
+  if label == :growing {
+    return node.token_text() is none or node.snapshot.open_token?.id == node.id
+  }
+
   node.children().all(child => child.label() == label)
     and node.tokens().all(token => token.label() == label)
 }
@@ -55,6 +61,50 @@ pub fn stays_if_final(take completer: Completer, id: Int, calls: [Call]) -> Bool
 
   after = completer.snapshot()
   now = after.node(id) else return false
+  is_unchanged(was, now)
+}
+
+pub type TextCall = feed(Text) | finish
+
+// The same goes for raw text, where a final node also keeps its span.
+pub fn stays_if_final_in_text(take input: TextCompleter, id: Int, calls: [TextCall]) -> Bool {
+  claim result
+
+  spec start = input
+  before = input.snapshot()
+  was = before.node(id) else return true
+  if was.label() != :final { return true }
+
+  for call in calls {
+    invariant input.continues(start)
+
+    match call {
+      :feed(chunk) => input.feed(chunk) catch _ {}
+      :finish => input.finish() catch _ {}
+    }
+  }
+
+  after = input.snapshot()
+  now = after.node(id) else return false
+  proof if before.spans is some(earlier) and after.spans is some(later) {
+    span_is_kept(start.spans, earlier, before.final_count(), start_of(before.entries(), id), id)
+    span_is_kept(start.spans, later, before.final_count(), start_of(before.entries(), id), id)
+  }
+
+  is_unchanged(was, now) and now.span() == was.span()
+}
+
+fn is_unchanged(was: Node, now: Node) -> Bool {
+  spec before = was.snapshot
+  spec after = now.snapshot
+  spec id = was.id
+
+  proved require now.id == was.id and was.id < was.snapshot.finals.items.size
+  proved require identical(now.snapshot.grammar, was.snapshot.grammar)
+  proved require was.snapshot.finals.items.is_prefix_of(now.snapshot.finals.items)
+
+  claim result
+
   prove after.entries()[..id + 1] == before.entries()[..id + 1]
   prove after.entries()[..id] == before.entries()[..id]
   prove after.entries()[id] == before.entries()[id]

@@ -29,9 +29,18 @@ pub type TextCompleter {
   piece: SharedList<u8>,
 
   // It has the tokens that have ended, so the open piece makes nothing final.
-  tokens: Completer,
-  spans: Spans,
+  internal readonly tokens: Completer,
+  internal readonly spans: Spans,
   pub readonly is_finished: Bool = false,
+}
+  claim @is_finished == @tokens.is_finished and @piece.items.size <= @reader.piece.end
+  claim @spans.are_below(@tokens.finals.items.size)
+  claim every method { @continues(old self) }
+
+// Whether this has all the final nodes that an earlier state had, with the same spans.
+internal spec fn TextCompleter.continues(self, earlier: TextCompleter) -> Bool {
+  @tokens.continues(earlier.tokens)
+    and @spans.extend(earlier.spans, earlier.tokens.finals.items.size)
 }
 
 pub fn TextCompleter.new(rules: TextGrammar) -> TextCompleter {
@@ -72,6 +81,8 @@ pub fn TextCompleter.finish(edit self) fails TextRefusal {
 // Moves on to a reader that has had this chunk, and has ended these tokens.
 fn TextCompleter.accept(edit self, chunk: Str, ended: [Lexeme], take next: Reader) {
   for token in ended {
+    invariant @continues(old self)
+
     earlier = if token.span.start < @reader.piece.end { @piece.list() } else { List<u8>() }
     @add(token, to_text(earlier + @part_of(chunk, token.span)))
   }
@@ -98,12 +109,14 @@ fn TextCompleter.add(edit self, token: Lexeme, text: Str) {
   first_new = @tokens.finals.count()
   push(edit @tokens, token.kind, text)
   for id in first_new..@tokens.finals.count() {
+    invariant @spans.extend(old @spans, first_new) and @spans.are_below(id)
+
     if @tokens.finals.at(id) is :token(_, _) { @spans.add(id, token.span) }
   }
 }
 
 fn push(edit tokens: Completer, kind: Size, text: Str) {
-  claim tokens.continues(old tokens)
+  claim tokens.continues(old tokens) and tokens.is_finished == old tokens.is_finished
 
   tokens.push(tokens.grammar.kind(kind).name, text) catch _ {
     panic("the reader only gives tokens that can come next")
@@ -151,10 +164,15 @@ pub fn TextCompleter.ending(self) -> Text {
 // Returns the tree of the input followed by its ending. Later chunks don't affect it. The time that
 // it takes depends on how much is unfinished, which includes the open token's text.
 pub fn TextCompleter.snapshot(self) -> Snapshot {
+  claim identical(result.grammar, @tokens.grammar) and result.finals.items == @tokens.finals.items
+  claim result.spans is some(all) and all.extend(@spans, @tokens.finals.items.size)
+
   rest = @reader.rest()
   shown = @tree(rest)
   var all = copy @spans, end = add_counts(@reader.piece.end, rest.text.size), state = rest.state
   for at, entry in shown.others {
+    invariant all.extend(@spans, shown.final_count()) and all.are_below(shown.final_count() + at)
+
     :token(kind, text) = entry else continue
     id = shown.final_count() + at
     if shown.open_token?.id == id {
@@ -171,6 +189,8 @@ pub fn TextCompleter.snapshot(self) -> Snapshot {
 
 // Returns a snapshot without its spans.
 fn TextCompleter.tree(self, rest: Rest) -> Snapshot {
+  claim identical(result.grammar, @tokens.grammar) and result.finals.items == @tokens.finals.items
+
   kind = rest.kind else return @tokens.snapshot()
 
   typed = to_text(@piece.list())

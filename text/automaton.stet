@@ -1,6 +1,7 @@
 // Matches all of a grammar's patterns at once, a character at a time. A state stands for all that
 // matters about a piece's text so far, and a match can be reached from each of them.
 import graph { Graph }
+import ../tree/builder { add_counts }
 import ./characters { Code, Run, char_of, code_of }
 import ./patterns { Outcome, Patterns }
 
@@ -19,7 +20,7 @@ pub data State { edges: List<Edge>, outcome: Outcome?, prospects: List<Prospect>
 pub data Edge { run: Run, target: Size }
 
 // An outcome that a piece could still have, and the fewest characters that it needs for that.
-pub data Prospect { outcome: Outcome, distance: Int }
+pub data Prospect { outcome: Outcome, distance: Size }
 
 pub data TooLarge {}
 
@@ -70,7 +71,7 @@ pub fn Automaton.new(all: Patterns, max_size: Size) -> Automaton fails TooLarge 
 fn Automaton.find_prospects(edit self, edit budget: Budget) fails TooLarge {
   sources =
     Graph.of_lists(@states.map(state => state.edges.map(edge => Int(edge.target)))).reversed()
-  var goals = Map<Outcome, Deque<(Size, Int)>>()
+  var goals = Map<Outcome, Deque<(Size, Size)>>()
   goals[:skipped] = Deque()  // It goes first, for `can_be_skipped`.
   for number, state in @states {
     if state.outcome is some(outcome) {
@@ -86,7 +87,9 @@ fn Automaton.find_prospects(edit self, edit budget: Budget) fails TooLarge {
 
       budget.spend(prospect_cost)
       prospects.push(Prospect { outcome, distance })
-      for source in sources.successors(number) { queue.push_back((source, distance + 1)) }
+      for source in sources.successors(number) {
+        queue.push_back((source, add_counts(distance, 1)))
+      }
     }
   }
 }
@@ -162,7 +165,7 @@ pub fn Automaton.shortest_rest(self, take state: Size, goals: Set<Outcome>) -> T
   rest
 }
 
-fn Automaton.distance(self, state: Size, goals: Set<Outcome>) -> Int? {
+fn Automaton.distance(self, state: Size, goals: Set<Outcome>) -> Size? {
   @state(state).prospects
     .filter_map(prospect => if goals.has(prospect.outcome) { prospect.distance } else { none })
     .min()

@@ -9,11 +9,29 @@ pub data Span { start: Size, end: Size }
 pub data Placed { id: Size, span: Span }
 
 pub type Spans { pub readonly tokens: SharedList<Placed> }
+  claim every j, later in @tokens.items {
+    j <= later.id and every i in 0..j { @tokens.items[i].id < later.id }
+  }
+
+pub spec fn Spans.are_below(self, count: Int) -> Bool {
+  every token in @tokens.items { token.id < count }
+}
+
+// Whether these are the earlier spans, and then only those of tokens with ids from `count` on.
+pub spec fn Spans.extend(self, earlier: Spans, count: Int) -> Bool {
+  earlier.tokens.items.is_prefix_of(@tokens.items)
+    and every i in earlier.tokens.items.size..@tokens.items.size { @tokens.items[i].id >= count }
+}
 
 pub fn Spans.new() -> Spans { Spans { tokens: SharedList.new() } }
 
-// Tokens have to be added in order.
-pub fn Spans.add(edit self, id: Size, span: Span) { @tokens.push(Placed { id, span }) }
+pub fn Spans.add(edit self, id: Size, span: Span) {
+  proved require @are_below(id), id < 1 << 56
+
+  claim @tokens.items == old @tokens.items + [Placed { id, span }]
+
+  @tokens.push(Placed { id, span })
+}
 
 // Returns the span of the tokens with the ids from `first` to `last`, or none if there are none.
 pub fn Spans.between(self, first: Size, last: Size) -> Span? {
@@ -24,5 +42,16 @@ pub fn Spans.between(self, first: Size, last: Size) -> Span? {
 }
 
 fn Spans.count_below(self, id: Int) -> Size {
+  claim result <= @tokens.items.size
+  claim every at, token in @tokens.items { (at < result) == (token.id < id) }
+
   @tokens.count().partition_point(at => @tokens.at(at).id < id)
+}
+
+pub proof fn span_is_kept(earlier: Spans, later: Spans, count: Int, first: Size, last: Size) {
+  require later.extend(earlier, count), first <= last < count
+  claim later.between(first, last) == earlier.between(first, last)
+
+  prove later.count_below(first) == earlier.count_below(first)
+  prove later.count_below(last + 1) == earlier.count_below(last + 1)
 }
