@@ -1,8 +1,9 @@
 # completer
 
 A Stet package for previewing structured text while it's still arriving or being typed. You give it a
-grammar, and then one token at a time. At any moment it gives you the shortest ending that makes the
-text valid, and a whole tree whose nodes are labeled final, growing or invented.
+grammar, and then either whole tokens or [raw text](#raw-text). At any moment it gives you the
+shortest ending that makes the text valid, and a whole tree whose nodes are labeled final, growing or
+invented.
 
 Add it to a program with `stet add PATH_TO_THIS_FOLDER vendor/completer`.
 
@@ -35,8 +36,8 @@ That prints the following, where `~` marks what's growing and `+` what's invente
 expected "name" or "number", and not ")"
 ```
 
-You split the text into tokens yourself, and put any spaces between them. demo/main.stet previews
-JSON, and `stet run demo/main.stet` runs it.
+With a `Completer`, you split the text into tokens yourself, and put any spaces between them.
+demo/main.stet previews JSON that way, and `stet run demo/main.stet` runs it.
 
 ## Grammars
 
@@ -93,7 +94,7 @@ is a node, but a group or a repetition isn't.
 | Label | The node |
 |-|-|
 | `:final` | Is the same, with the same id, in every later snapshot. The final nodes have the ids below `final_count()`, so a preview only has to redraw from the last count on |
-| `:growing` | Has some of the input, and the next token could go inside it |
+| `:growing` | Has some of the input, and the next token could go inside it. In raw text, an open token is growing too, and counts as the next until it ends |
 | `:invented` | Has none of the input, and may be gone from the next snapshot |
 
 A snapshot or a copy costs a few kilobytes, and about as much as the nodes that aren't final. A
@@ -101,9 +102,109 @@ million tokens of JSON, with a snapshot after each, take about a second. Write a
 since a rule that ends with itself leaves a growing node for every item. No call recurses, so input
 can be nested to any depth.
 
+## Raw text
+
+A `TextCompleter` takes chunks that may stop inside a token, and splits them for you.
+
+```stet
+import vendor/completer { TextCompleter, TextGrammar }
+
+fn main() {
+  grammar = TextGrammar.new(
+    `binding = "let" name "=" name`,
+    placeholders: [("name", "x")],
+    patterns: [("name", "[a-z]+")],
+    skipped: [`[ \n]+`, `#[^\n]*`],
+  )
+
+  var input = TextCompleter.new(grammar)
+  for chunk in ["le", "t to", "tal ="] {
+    input.feed(chunk)
+    Console.print("«{input.ending()}» {input.snapshot().root()}")
+  }
+
+  input.feed(" 7") catch refusal { Console.print("{refusal}") }
+}
+```
+
+```text
+«t x=x» ~binding(~'let' +'x' +'=' +'x')
+«=x» ~binding('let' ~'to' +'=' +'x')
+«x» ~binding('let' 'total' '=' +'x')
+the text can't go on as it does at byte 12
+```
+
+### Patterns
+
+A kind without a pattern matches just its name.
+
+| Write | For |
+|-|-|
+| `a`, `é` | That character |
+| `[a-z_]`, `[^"]` | Any character that's in the set, or any that isn't |
+| `\n`, `\r`, `\t`, `\v`, `\f`, `\x1f`, `\u00e9` | A control character, or one by its code point |
+| `\d`, `\s`, `\w` | An ASCII digit, space or character of a name. `\D`, `\S` and `\W` are all the others |
+| `\.`, `\\`, `\[` | The character itself, for any but an ASCII letter or digit |
+| `ab`, `a\|b`, `(ab)` | A sequence, a choice and a group |
+| `a?`, `a*`, `a+` | At most one, any number, and at least one |
+
+There's no `.`, `^`, `$`, `a{2}` or `a+?`. They're refused, so that they can't be mistaken for what
+they mean elsewhere.
+
+A *piece* is a token, or skipped text. It takes the next character whenever it could then still become
+a match of any pattern, whether or not the rules allow that kind there. Otherwise it ends, and has to
+be a whole match. If several match, a kind without a pattern wins, then the pattern that was given
+first, and skipped text last.
+
+**Reading never goes back.** With the kinds `<` and `<<<`, the text `<<a` is refused, and isn't read as
+two `<`. Likewise, if a number may have a fraction, then `1..2` can't be read as a range.
+
+`TextGrammar.new` takes the same limits as `Grammar.new`, and refuses the same rules. It also fails if:
+
+- A pattern is malformed, or matches empty text.
+- A placeholder doesn't read as one token of its kind.
+- A piece can't always be parted from a token that may follow it, as with two names in a row when
+  nothing is skipped.
+- The patterns take the tables over `max_table_size`. They become an automaton, in which a state counts
+  as 16 entries, plus one for each place that it has reached in the patterns, and three for each range
+  of characters that it takes and each kind that it could still become. A keyword's character takes
+  about 23, but a pattern like `[ab]*a[ab][ab]` doubles with each `[ab]`.
+
+If strangers write your patterns, limit their length and lower `max_table_size`, since the time to
+build can grow with the square of either.
+
+### Calls
+
+| On a `TextCompleter` | |
+|-|-|
+| `feed(chunk)` | Adds any number of whole characters. If no valid text could go on with them, or the input is finished, it changes nothing, and fails with a `TextRefusal` that has the offset of the first impossible one |
+| `ending()` | The text to append: the open piece's rest, and then the placeholders |
+| `completion()` | The ending's tokens that are wholly invented |
+| `snapshot()` | The tree of the input and its ending |
+| `expected()` | The kinds that the open token could have. If no piece is open, or it could still be skipped text, those of the next token |
+| `is_complete()` | Whether the ending is empty |
+| `finish()` | Ends the open piece, and makes every node final. If the input isn't valid as it stands, it fails and changes nothing |
+
+A piece ends as soon as no character could extend it. Until then it's *open*, and makes nothing final.
+Its rest is the one that gives the whole text the fewest tokens, then the one with the fewest
+characters, and then the lowest by code point. The ending has skipped text before a token only if a
+piece would otherwise run into it: a space if that serves, else the shortest, and then the lowest.
+
+| On a `Node` | |
+|-|-|
+| `span()` | From its first token's `start` to just past its last, at `end`. It's none if the node has no tokens, or comes from a `Completer` |
+| `typed_size()` | How many bytes of a token's text were typed. An open token's `token_text()` includes its invented rest |
+
+Offsets count bytes from 0, in the input followed by its ending.
+
+A copy goes its own way, and shares the open piece. Feeding takes time in proportion to the chunk,
+however long that piece is, except that a token's text is joined once, when it ends. A snapshot joins
+the open token's text too, which takes about a tenth of a millisecond for each megabyte. An array of a
+million numbers, in chunks of 20 characters with a snapshot after each, takes about a second.
+
 ## What's proved
 
-For every grammar that's accepted:
+For whole tokens, and every grammar that's accepted:
 
 - The input followed by `completion()` parses, and no completion has fewer tokens.
 - `push` accepts a token exactly when some valid text has it next and the input isn't finished, and
@@ -120,6 +221,14 @@ For every grammar that's accepted:
 - After n tokens, a snapshot has at most n + 1 times `max_nodes_per_token` nodes.
 - Every call on a `Completer`, a `Snapshot` or a `Node` ends, and so does printing a node. None of
   them panics, unless memory runs out or a count of nodes or symbols passes 2^56.
+
+For raw text, less is proved:
+
+- A `feed` or a `finish` that fails changes nothing, and a finished input refuses every chunk.
+- A snapshot is a parse tree. All that's below a final node is final, and all that's below an invented
+  node is invented.
+- A final node has the same label, name, text, `children()`, `tokens()` and `span()` in every later
+  snapshot.
 
 `Grammar.new` is proved to end too, and to accept no grammar that's over `max_table_size`. No index
 in the package's own code can be out of range.
@@ -149,3 +258,15 @@ The first three are compared with slow models on random grammars.
 - How many bytes a grammar, a snapshot or a copy takes.
 - Which of two equally short completions is given.
 - Which `Refusal` or `GrammarError` is given, and the text of those and of a printed node.
+
+All the rest about raw text is only tested. The first five of these are compared with a slow model, on
+random grammars, patterns and chunks.
+
+- That the text followed by its ending is valid and has just the snapshot's tokens, and that no valid
+  text that starts with the input has fewer.
+- That it makes no difference how the text is cut into chunks.
+- Which chunks are refused and at what offset, and when `finish` succeeds.
+- The ending's exact text, `expected()`, `is_complete()`, and which label, span and typed size a node has.
+- Which grammars are refused because a piece can't be parted.
+- The notation of patterns, the other reasons to refuse a grammar, and time and memory.
+- That `TextGrammar.new` and the calls on a `TextCompleter` end, and don't panic.
