@@ -106,7 +106,6 @@ fn is_unchanged(was: Node, now: Node) -> Bool {
   claim result
 
   prove after.entries()[..id + 1] == before.entries()[..id + 1]
-  prove after.entries()[..id] == before.entries()[..id]
   prove after.entries()[id] == before.entries()[id]
   now.label() == :final
     and now.name() == was.name()

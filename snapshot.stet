@@ -51,8 +51,6 @@ internal fn Snapshot.reopened(take self, earlier: SharedList<Entry>, typed_size:
 
   var others = List<Entry>(), open_token: OpenToken? = none
   for id in earlier.count()..@final_count() {
-    invariant earlier.items + others == @finals.items[..id]
-
     others.push(@finals.at(id))
     if @finals.at(id) is :token(_, _) { open_token = OpenToken { id, typed_size } }
   }

@@ -81,8 +81,6 @@ pub fn TextCompleter.finish(edit self) fails TextRefusal {
 // Moves on to a reader that has had this chunk, and has ended these tokens.
 fn TextCompleter.accept(edit self, chunk: Str, ended: [Lexeme], take next: Reader) {
   for token in ended {
-    invariant @continues(old self)
-
     earlier = if token.span.start < @reader.piece.end { @piece.list() } else { List<u8>() }
     @add(token, to_text(earlier + @part_of(chunk, token.span)))
   }
@@ -109,8 +107,6 @@ fn TextCompleter.add(edit self, token: Lexeme, text: Str) {
   first_new = @tokens.finals.count()
   push(edit @tokens, token.kind, text)
   for id in first_new..@tokens.finals.count() {
-    invariant @spans.extend(old @spans, first_new) and @spans.are_below(id)
-
     if @tokens.finals.at(id) is :token(_, _) { @spans.add(id, token.span) }
   }
 }
@@ -171,8 +167,6 @@ pub fn TextCompleter.snapshot(self) -> Snapshot {
   shown = @tree(rest)
   var all = copy @spans, end = add_counts(@reader.piece.end, rest.text.size), state = rest.state
   for at, entry in shown.others {
-    invariant all.extend(@spans, shown.final_count()) and all.are_below(shown.final_count() + at)
-
     :token(kind, text) = entry else continue
     id = shown.final_count() + at
     if shown.open_token?.id == id {

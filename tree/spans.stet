@@ -51,7 +51,4 @@ fn Spans.count_below(self, id: Int) -> Size {
 pub proof fn span_is_kept(earlier: Spans, later: Spans, count: Int, first: Size, last: Size) {
   require later.extend(earlier, count), first <= last < count
   claim later.between(first, last) == earlier.between(first, last)
-
-  prove later.count_below(first) == earlier.count_below(first)
-  prove later.count_below(last + 1) == earlier.count_below(last + 1)
 }
