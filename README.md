@@ -171,7 +171,7 @@ two `<`. Likewise, if a number may have a fraction, then `1..2` can't be read as
   about 23, but a pattern like `[ab]*a[ab][ab]` doubles with each `[ab]`.
 
 If strangers write your patterns, limit their length and lower `max_table_size`, since the time to
-build can grow with the square of either.
+build can grow with the square of either. A choice among 20,000 keywords takes about four seconds.
 
 ### Calls
 
@@ -199,7 +199,7 @@ Offsets count bytes from 0, in the input followed by its ending.
 
 A copy goes its own way, and shares the open piece. Feeding takes time in proportion to the chunk,
 however long that piece is, except that a token's text is joined once, when it ends. A snapshot joins
-the open token's text too, which takes about a tenth of a millisecond for each megabyte. An array of a
+the open token's text too, which takes about a fifth of a millisecond for each megabyte. An array of a
 million numbers, in chunks of 20 characters with a snapshot after each, takes about a second.
 
 ## What's proved
