@@ -149,11 +149,11 @@ pub fn Automaton.walk(self, take state: Size, text: Str) -> Size? {
   state
 }
 
-// Returns the fewest characters, and then the lowest, that give a piece one of these outcomes. One
-// of them has to be among its prospects.
-pub fn Automaton.shortest_rest(self, take state: Size, goals: Set<Outcome>) -> Text {
+// Returns the fewest characters, and then the lowest, that give a piece one of these outcomes, or
+// none if it can't have any of them.
+pub fn Automaton.shortest_rest(self, take state: Size, goals: Set<Outcome>) -> Text? {
   var rest = ""
-  var left = @distance(state, goals) else panic("a goal can be reached")
+  var left = try @distance(state, goals)
   while left > 0 {
     left -= 1
     edge = @state(state).edges.first_where(next => @distance(next.target, goals) == left)

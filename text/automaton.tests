@@ -56,5 +56,6 @@ test "a rest has the fewest characters, and then the lowest" {
   expect rest(["x(aaa|zz|y[c-e]|yb)"], "x", [0]) == "yb"
   expect rest(["x(aa|😀)"], "x", [0]) == "😀"
   expect rest(["let", "[a-z]+"], "let", [1]) == "a"
+  expect rest(["let", "[a-z]+"], "lex", [0]) is none
   expect rest(["xbc", "xbb", "xba"], "x", [0, 1]) == "bb"
 }

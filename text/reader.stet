@@ -102,7 +102,7 @@ pub fn Reader.rest(self) -> Rest {
 
   fewest = options.map(((_, count)) => count).min()
   goals = options.filter(((_, count)) => count == fewest).map(((outcome, _)) => outcome)
-  text = machine.shortest_rest(@state, Set.of(goals))
+  text = machine.shortest_rest(@state, Set.of(goals)) else panic("an open piece can be completed")
   state = machine.walk(@state, text) else panic("a rest extends its piece")
   Rest { text, state, kind: machine.state(state).outcome?.kind() }
 }
