@@ -1,13 +1,10 @@
 # Notes
 
 ## Open questions about the spec
-- **Is a valid text always complete?** Say that `/` is a token and `//` starts a comment. Then `a/`
-  may be valid, but `a//` has fewer tokens, so its ending is `/` and it isn't complete. `finish`
-  accepts it all the same, since it ends the open piece where it stands.
-- **Which tokens must a piece be parted from?** Any token of a kind that may follow it, whatever its
-  text. An ending only needs that of the placeholders, so a few more grammars could be accepted.
-- **What do `.`, `^`, `$` and `{2}` mean in a pattern?** Patterns weren't given them, and as plain
-  characters they'd silently differ from regular expressions. So they're refused unless escaped.
+- **May a take-back undo a final node?** For now it can't, since rules 3 and 10 say that one never
+  changes, and a preview relies on that to redraw only what's new. So a backspace is refused over a
+  token that has ended, like the `,` of `[1,`, and over the character that ended one, like the space
+  of `[12 `. To allow it, those rules would have to hold only until the next take-back.
 
 ## Rules that must always hold
 1. My input followed by its completion always parses.
@@ -25,6 +22,10 @@
 10. A final node's span never changes.
 11. A chunk is refused exactly when no valid text starts with my input and that chunk, or my input
     is finished. A refused chunk changes nothing.
+12. After characters are taken back, I get the same tree, labels, spans, ending and expected kinds as
+    from a fresh input that was fed the shorter text.
+13. A take-back fails exactly when my input is finished, or has too few characters, or has a final node
+    that isn't final in the shorter text. One that fails changes nothing.
 
 ## Other rules
 - Quotes are only a way to spell a kind's name, so `"string"` and `string` are the same kind.
@@ -42,6 +43,10 @@
 - `expected` lists the kinds in the order of the placeholders, and then of the quotes in the rules.
 - After `finish`, every token is refused, and a second `finish` does nothing.
 - After `finish`, even an empty chunk is refused, at the offset where the input ends.
+- A take-back that's wrong in several ways reports the first of those in rule 13.
+- A valid text is incomplete if a longer one has fewer tokens. If `/` is a token and `//` starts a
+  comment, the ending of `a/` is `/`. `finish` accepts it all the same.
+- A piece has to be partable from any text of a kind that may follow it, and not just its placeholder.
 - The "fewest characters" that complete an open piece are those of its own rest, and not of the whole
   ending. They're counted as characters, and not as bytes.
 - Skipped text that parts two pieces may be several pieces, and may carry on a skipped piece that's
