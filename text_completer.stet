@@ -81,7 +81,7 @@ pub fn TextCompleter.finish(edit self) fails TextRefusal {
 // Moves on to a reader that has had this chunk, and has ended these tokens.
 fn TextCompleter.accept(edit self, chunk: Str, ended: [Lexeme], take next: Reader) {
   for token in ended {
-    earlier = if token.span.start < @reader.piece.end { @piece.list() } else { List<u8>() }
+    earlier = if token.span.start < @reader.piece.end { @piece.list_from(0) } else { List<u8>() }
     @add(token, to_text(earlier + @part_of(chunk, token.span)))
   }
 
@@ -187,7 +187,7 @@ fn TextCompleter.tree(self, rest: Rest) -> Snapshot {
 
   kind = rest.kind else return @tokens.snapshot()
 
-  typed = to_text(@piece.list())
+  typed = to_text(@piece.list_from(0))
   var trial = copy @tokens
   push(edit trial, kind, typed + rest.text)
   trial.snapshot().reopened(@tokens.finals, typed.size)

@@ -1,5 +1,5 @@
-// A list that only grows, and whose copies share nearly all of their items. It lets each snapshot
-// own every final node without copying them all.
+// A list that only changes at its end, and whose copies share nearly all of their items. It lets
+// each snapshot own every final node without copying them all.
 
 // Items are frozen a chunk at a time, and chunks a block at a time. A copy duplicates at most one
 // chunk's worth of items. While it's alive, the original has to duplicate a list to add to it, so
@@ -57,15 +57,19 @@ pub fn SharedList.at(self, index: Size) -> read T {
   }
 }
 
-pub fn SharedList.list(self) -> List<T> {
-  var all = List<T>()
-  for block in @blocks.value {
-    for chunk in block.value { all.extend(chunk.value) }
+// Returns the items from `start` on, without passing over the earlier ones.
+pub fn SharedList.list_from(self, start: Size) -> List<T> {
+  proved require start <= @items.size
+
+  var found = List<T>()
+  tail_start = @count() - @tail.size
+  for number in start / chunk_size..tail_start / chunk_size {
+    block = @blocks.get(number / chunks_per_block) else @chunks
+    found.extend(block[number % chunks_per_block][max(start - number * chunk_size, 0)..])
   }
 
-  for chunk in @chunks.value { all.extend(chunk.value) }
-  all.extend(@tail)
-  all
+  found.extend(@tail[max(start - tail_start, 0)..])
+  found
 }
 
 pub fn SharedList.push(edit self, take item: T) {
@@ -93,4 +97,24 @@ pub fn SharedList.append(edit self, take more: List<T>) {
   claim identical(@items, old @items + old more)
 
   for item in take more { @push(item) }
+}
+
+pub fn SharedList.pop(edit self) -> T? {
+  claim identical(result, (old @items).last())
+  claim identical(@items, (old @items)[..max(old @items.size - 1, 0)])
+
+  if @count() == 0 { return none }
+
+  if @tail.is_empty() {
+    if @chunks.is_empty() {
+      @chunks = @blocks[@blocks.size - 1]
+      @blocks.edit_value(blocks => blocks.truncate(blocks.size - 1))
+    }
+
+    @tail = @chunks[@chunks.size - 1].value
+    @chunks.edit_value(chunks => chunks.truncate(chunks.size - 1))
+  }
+
+  @items = proof_only(@items[..@items.size - 1])
+  @tail.pop()
 }
