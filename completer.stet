@@ -29,6 +29,7 @@ pub type Token = kinds.Token
 pub type TextGrammar = text_grammar.TextGrammar
 pub type TextCompleter = text_completer.TextCompleter
 pub type TextRefusal = text_completer.TextRefusal
+pub type TakeBackRefusal = text_completer.TakeBackRefusal
 
 // Why a token, or the end of the input, was refused. A list has the kinds that could have come.
 pub type Refusal = unknown_kind(Text) | unexpected(Text, List<Text>) | incomplete(List<Text>)

@@ -21,19 +21,36 @@ pub TextRefusal is Shown {
   }
 }
 
+// Why characters can't be taken back. `too_few` has the number that the input has, and `final` the
+// most that could go without undoing a final node.
+pub type TakeBackRefusal = finished | too_few(Size) | final(Size)
+
+pub TakeBackRefusal is Shown {
+  fn text(self) -> Text {
+    match self {
+      :finished => "nothing can be taken back from a finished input"
+      :too_few(count) => "the input has only {characters(count)}"
+      :final(count) => "taking back more than {characters(count)} would undo a final node"
+    }
+  }
+}
+
+fn characters(count: Size) -> Text { count.with_noun("character", "characters") }
+
 // One raw text that's arriving. A copy goes its own way, so keep one to undo chunks or to try some.
 pub type TextCompleter {
   reader: Reader,
 
-  // The open piece's bytes, which copies share.
-  piece: SharedList<u8>,
+  // The bytes after the last token that has ended: any skipped pieces, and then the open piece.
+  // Copies share them.
+  recent: SharedList<u8>,
 
   // It has the tokens that have ended, so the open piece makes nothing final.
   internal readonly tokens: Completer,
   internal readonly spans: Spans,
   pub readonly is_finished: Bool = false,
 }
-  claim @is_finished == @tokens.is_finished and @piece.items.size <= @reader.piece.end
+  claim @is_finished == @tokens.is_finished and @recent.items.size <= @reader.piece.end
   claim @spans.are_below(@tokens.finals.items.size)
   claim every method { @continues(old self) }
 
@@ -46,7 +63,7 @@ internal spec fn TextCompleter.continues(self, earlier: TextCompleter) -> Bool {
 pub fn TextCompleter.new(rules: TextGrammar) -> TextCompleter {
   TextCompleter {
     reader: Reader.new(rules),
-    piece: SharedList.new(),
+    recent: SharedList.new(),
     tokens: Completer.new(rules.grammar),
     spans: Spans.new(),
   }
@@ -62,6 +79,28 @@ pub fn TextCompleter.feed(edit self, chunk: Str) fails TextRefusal {
   var trial = copy @reader
   ended = trial.read(chunk) catch impossible { fail :unexpected(impossible.offset) }
   @accept(chunk, ended, trial)
+}
+
+// Removes the last characters, as if they had never been fed. If the input is finished or has too
+// few, or a final node depends on any of them, this fails and changes nothing.
+pub fn TextCompleter.take_back(edit self, count: Size) fails TakeBackRefusal {
+  if @is_finished { fail :finished }
+  if count > @reader.char_count { fail :too_few(@reader.char_count) }
+
+  most = @reader.char_count - @reader.final_char_count
+  if count > most { fail :final(most) }
+
+  offset = @recent_start()
+  for _ in 0..count { pop_char(edit @recent) }
+  @reader.rewind()
+  _ = @reader.read(to_text(@recent.list_from(@reader.piece.end - offset))) catch _ {
+    panic("text that was accepted can be read again")
+  }
+}
+
+// In UTF-8, these are the bytes that come after a character's first.
+fn pop_char(edit bytes: SharedList<u8>) {
+  while bytes.pop() is some(0x80..=0xbf) {}
 }
 
 // Ends the open piece, and says that the input is over, which makes every node final, and refuses
@@ -81,13 +120,20 @@ pub fn TextCompleter.finish(edit self) fails TextRefusal {
 // Moves on to a reader that has had this chunk, and has ended these tokens.
 fn TextCompleter.accept(edit self, chunk: Str, ended: [Lexeme], take next: Reader) {
   for token in ended {
-    earlier = if token.span.start < @reader.piece.end { @piece.list_from(0) } else { List<u8>() }
+    earlier = if token.span.start < @reader.piece.end { @open_piece() } else { List<u8>() }
     @add(token, to_text(earlier + @part_of(chunk, token.span)))
   }
 
-  if next.piece.start != @reader.piece.start { @piece = SharedList.new() }
-  @piece.append(@part_of(chunk, next.piece))
+  start = ended.last()?.span.end else @recent_start()
+  if not ended.is_empty() { @recent = SharedList.new() }
+  @recent.append(@part_of(chunk, Span { start, end: next.piece.end }))
   @reader = next
+}
+
+fn TextCompleter.recent_start(self) -> Size { @reader.piece.end - @recent.count() }
+
+fn TextCompleter.open_piece(self) -> List<u8> {
+  @recent.list_from(@reader.piece.start - @recent_start())
 }
 
 // Returns the bytes of a span that are in the chunk that's being accepted.
@@ -187,7 +233,7 @@ fn TextCompleter.tree(self, rest: Rest) -> Snapshot {
 
   kind = rest.kind else return @tokens.snapshot()
 
-  typed = to_text(@piece.list_from(0))
+  typed = to_text(@open_piece())
   var trial = copy @tokens
   push(edit trial, kind, typed + rest.text)
   trial.snapshot().reopened(@tokens.finals, typed.size)

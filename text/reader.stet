@@ -23,7 +23,15 @@ pub type Reader {
   // The open piece ends where the input does. If there's none, it's empty and in the start state.
   pub readonly piece: Span = Span { start: 0, end: 0 },
   state: Size = start,
+  pub readonly char_count: Size = 0,
+
+  // How many characters had been read when the last token ended. The final nodes depend on those.
+  pub readonly final_char_count: Size = 0,
+  mark: Mark = Mark { piece: Span { start: 0, end: 0 }, state: start, char_count: 0 },
 }
+
+// A place to read again from. No token has ended since, so the recognizer is still the same.
+type Mark { piece: Span, state: Size, char_count: Size }
 
 pub fn Reader.new(rules: TextGrammar) -> Reader {
   Reader { rules, recognizer: Recognizer.new(rules.grammar.tables) }
@@ -34,10 +42,24 @@ pub fn Reader.read(edit self, chunk: Str) -> List<Lexeme> fails Impossible {
   var ended = List<Lexeme>()
   for c in chunk.chars {
     offset = @piece.end
+    token_count = ended.size
     if not @read_char(c, edit ended) { fail Impossible { offset } }
+
+    @char_count = add_counts(@char_count, 1)
+    if ended.size > token_count {
+      @final_char_count = @char_count
+      @mark = Mark { piece: @piece, state: @state, char_count: @char_count }
+    }
   }
 
   ended
+}
+
+// Goes back to the mark, so that some of the text after it can be read again.
+pub fn Reader.rewind(edit self) {
+  @piece = @mark.piece
+  @state = @mark.state
+  @char_count = @mark.char_count
 }
 
 fn Reader.read_char(edit self, c: Char, edit ended: List<Lexeme>) -> Bool {
