@@ -198,6 +198,10 @@ fn refused_at(edit input: TextCompleter, chunk: Str) -> Int? {
   none
 }
 
+fn random_chunk(edit rng: random.Rng) -> Text {
+  List.filled_by(1 + rng.below(5) / 3, _ => alphabet[rng.below(alphabet.size)]).join("")
+}
+
 test "raw text is read, refused and completed as the model says" (seed: u64) {
   set_time_limit(120s)
   var rng = random.new(seed)
@@ -214,7 +218,7 @@ test "raw text is read, refused and completed as the model says" (seed: u64) {
       expect answers(fed(grammar, text)) == before
     }
 
-    chunk = List.filled_by(1 + rng.below(5) / 3, _ => alphabet[rng.below(alphabet.size)]).join("")
+    chunk = random_chunk(edit rng)
     offset = refused_at(edit input, chunk)
     expect offset == first_impossible(language, text, chunk)
     is_new = offset is none
@@ -222,5 +226,61 @@ test "raw text is read, refused and completed as the model says" (seed: u64) {
 
     finals = before.0.filter(node => node.label == :final)
     expect facts(input.snapshot()).first_items(finals.size) == finals
+  }
+}
+
+fn without_last(take text: Text, count: Size) -> Text {
+  for _ in 0..count { _ = text.pop() }
+  text
+}
+
+// Tries every count on a copy, and returns the largest that can be taken back.
+fn check_take_backs(
+  language: Language,
+  grammar: TextGrammar,
+  input: TextCompleter,
+  text: Str,
+) -> Size {
+  total = text.char_count()
+  shorter = List.filled_by(total + 1, count => without_last(text, count))
+  ended = language.split(text)?.tokens
+  most = shorter.count(start => language.split(start)?.tokens == ended) - 1
+  for count in 0..=total {
+    var other = copy input
+    fresh = fed(grammar, shorter[count])
+    expect (count <= most) == (fresh.snapshot().final_count() == input.snapshot().final_count())
+    expect other.take_back(total + 1) fails :too_few(total)
+    if count <= most {
+      expect other.take_back(count) succeeds
+      expect answers(other) == answers(fresh)
+    } else {
+      expect other.take_back(count) fails :final(most)
+      expect answers(other) == answers(input)
+    }
+  }
+
+  most
+}
+
+test "characters are taken back as the model says, and the input goes on from there" (seed: u64) {
+  set_time_limit(120s)
+  var rng = random.new(seed)
+  (language, grammar) = random_language(edit rng)
+  var input = TextCompleter.new(grammar), text = ""
+  for _ in 0..8 {
+    for _ in 0..8 {
+      chunk = random_chunk(edit rng)
+      offset = refused_at(edit input, chunk)
+      expect offset == first_impossible(language, text, chunk)
+      if offset is none { text.add(chunk) }
+    }
+
+    count = rng.below(check_take_backs(language, grammar, input, text) + 1)
+    input.take_back(count)
+    text = without_last(text, count)
+    check_ending(language, input, text)
+    check_expected(language, input, text)
+    check_snapshot(language, input, text)
+    check_finish(language, input, text)
   }
 }
