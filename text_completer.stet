@@ -92,7 +92,9 @@ pub fn TextCompleter.take_back(edit self, count: Size) fails TakeBackRefusal {
 
   offset = @recent_start()
   for _ in 0..count { pop_char(edit @recent) }
-  @reader.rewind()
+
+  // The reader may go back further than it's asked to, and then has to catch up.
+  @reader.rewind(@reader.char_count - count)
   _ = @reader.read(to_text(@recent.list_from(@reader.piece.end - offset))) catch _ {
     panic("text that was accepted can be read again")
   }

@@ -70,6 +70,39 @@ fn recurse_on_the_right() {
   confirm(input.snapshot().final_count() == 3 * count + 2, "every list is final")
 }
 
+fn retype_after(text: Str, ending: Str) {
+  var input = json()
+  input.feed(text)
+  for _ in 0..count / 10 {
+    input.feed("t")
+    input.take_back(1)
+  }
+
+  confirm(input.ending() == ending, "each t is taken back")
+}
+
+fn erase_a_long_string() {
+  var input = json()
+  input.feed(`"` + "é".repeat(count))
+  for _ in 0..=count { input.take_back(1) }
+  confirm(input.ending() == "null", "the string is gone")
+}
+
+// The skipped pieces are all kept, which mustn't slow down a take-back or a snapshot.
+fn retype_after_many_comments() {
+  var input = TextCompleter.new(TextGrammar.new(`s = "ab"`, skipped: [`#[^\n]*\n`]))
+  for _ in 0..count { input.feed("# a note\n") }
+  for _ in 0..count / 10 {
+    input.feed("a")
+    confirm(input.snapshot().root().span()?.start == 9 * count, "the token is after the comments")
+    input.take_back(2)
+    input.feed("\n")
+  }
+
+  input.take_back(9 * count - 1)
+  confirm(input.ending() == "\nab", "the first comment is open")
+}
+
 fn build_many_keywords() {
   rules = "s = (name" + List.filled_by(5000, i => " | \"k{i}\"").join("") + ")* \".\""
   var input = TextCompleter.new(TextGrammar.new(rules, [("name", "x")], [("name", `\w+`)], [`\n`]))
@@ -98,4 +131,12 @@ fn main() {
   timed("5,000 keywords", () => build_many_keywords())
   timed("a pattern that's over the limit", () => build_past_the_limit())
   timed("a million refusals, a million levels deep", () => refuse_deep_inside())
+  timed("100,000 take-backs after a million numbers", () => {
+    retype_after("[" + "1,".repeat(count), "null]")
+  })
+
+  timed("the same, a million levels deep", () => retype_after("[".repeat(count), "]".repeat(count)))
+  timed("the same, after a million spaces", () => retype_after(" ".repeat(count), "null"))
+  timed("the same, after a million comments", () => retype_after_many_comments())
+  timed("a million characters taken back, one at a time", () => erase_a_long_string())
 }

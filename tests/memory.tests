@@ -162,3 +162,16 @@ test "a pattern with too many states is refused before it takes more than its li
     ) fails GrammarError { problem: :table_too_large(_), .. }
   })
 }
+
+test "skipped text takes little more than its own size, and only until a token ends" {
+  rules = TextGrammar.new(`s = "a"*`, skipped: [each(" ", " +")])
+  chunk = " ".repeat(1000)
+  tasks.isolated(limits: tasks.Limits { memory: 1_000_000 }, () => {
+    var input = TextCompleter.new(rules)
+    for _ in 0..4 {
+      for _ in 0..500 { input.feed(chunk) }
+      expect input.take_back(2000) succeeds
+      input.feed("a")
+    }
+  })
+}

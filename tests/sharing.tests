@@ -31,3 +31,16 @@ test "copies that extend one open token at the same time don't affect each other
   expect cores.map(chunks, chunk => tree_after(original, chunk))
     == chunks.map(chunk => "~value(~'\"{typed}{chunk.repeat(600)}\"')")
 }
+
+test "copies that take characters back at the same time don't affect each other" {
+  original = fed(json(), "\"" + "é".repeat(2000))
+
+  counts: List<Size> = [0, 1, 700, 2000]
+  trees = cores.map(counts, count => {
+    var input = copy original
+    for _ in 0..count { input.take_back(1) }
+    tree_after(input, "x")
+  })
+
+  expect trees == counts.map(count => "~value(~'\"{"é".repeat(2000 - count)}{"x".repeat(600)}\"')")
+}

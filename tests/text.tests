@@ -1,7 +1,7 @@
 // Compares raw text with its model, on random grammars, patterns and chunks.
 import completer { GrammarError, Label, Snapshot, Span, TextCompleter, TextGrammar }
 import random
-import ./languages { fed }
+import ./languages { fed, spaces }
 import ./model { Pattern, kinds, notation }
 import ./samples { random_sample }
 import ./text_model {
@@ -282,5 +282,41 @@ test "characters are taken back as the model says, and the input goes on from th
     check_expected(language, input, text)
     check_snapshot(language, input, text)
     check_finish(language, input, text)
+  }
+}
+
+// These texts are too long for the model, and long enough that a take-back reads only some again.
+test "a take-back among long pieces gives what a fresh input does" (seed: u64) {
+  set_time_limit(120s)
+  var rng = random.new(seed)
+  grammar = TextGrammar.new(
+    "s = quote+",
+    [("quote", "''")],
+    [("quote", `'(é€😀|x)*'`)],
+    [spaces, "<(aé)*>"],
+  )
+  var input = TextCompleter.new(grammar), text = ""
+  for _ in 0..3 {
+    var tail = ""
+    for _ in 0..rng.below(5) {
+      tail.add("<{"aé".repeat(rng.below(200))}>" + " ".repeat(rng.below(300)))
+    }
+
+    tail.add("'" + "é€😀x".repeat(rng.below(150)))
+
+    // The input wanders back and forth in the tail, and then ends its token.
+    chars = tail.char_list().map(c => "{c}")
+    var at = 0
+    for _ in 0..12 {
+      next = rng.below(chars.size + 1)
+      if next <= at { input.take_back(at - next) } else { input.feed(chars[at..next].join("")) }
+      at = next
+      typed = text + chars[..at].join("")
+      expect answers(input) == answers(fed(grammar, typed))
+      expect refused_at(edit input, "?") == typed.size
+    }
+
+    input.feed(chars[at..].join("") + "'")
+    text.add(tail + "'")
   }
 }

@@ -31,7 +31,11 @@ pub type Reader {
 }
 
 // A place to read again from. No token has ended since, so the recognizer is still the same.
-type Mark { piece: Span, state: Size, char_count: Size }
+type Mark { piece: Span, state: Size, char_count: Size, earlier: Frozen<Mark>? = none }
+
+// There's a mark after the character that ended the last token, and then after each this many
+// bytes.
+const mark_spacing = 512
 
 pub fn Reader.new(rules: TextGrammar) -> Reader {
   Reader { rules, recognizer: Recognizer.new(rules.grammar.tables) }
@@ -48,15 +52,25 @@ pub fn Reader.read(edit self, chunk: Str) -> List<Lexeme> fails Impossible {
     @char_count = add_counts(@char_count, 1)
     if ended.size > token_count {
       @final_char_count = @char_count
-      @mark = Mark { piece: @piece, state: @state, char_count: @char_count }
+      @set_mark(none)
+    } else if @piece.end - @mark.piece.end >= mark_spacing {
+      @set_mark(Frozen.of(@mark))
     }
   }
 
   ended
 }
 
-// Goes back to the mark, so that some of the text after it can be read again.
-pub fn Reader.rewind(edit self) {
+fn Reader.set_mark(edit self, take earlier: Frozen<Mark>?) {
+  @mark = Mark { piece: @piece, state: @state, char_count: @char_count, earlier }
+}
+
+// Goes back to the last mark that has at most this many characters before it.
+pub fn Reader.rewind(edit self, char_count: Size) {
+  while @mark.char_count > char_count {
+    @mark = @mark.earlier?.value else panic("no final character is taken back")
+  }
+
   @piece = @mark.piece
   @state = @mark.state
   @char_count = @mark.char_count
