@@ -64,7 +64,7 @@ pub fn stays_if_final(take completer: Completer, id: Int, calls: [Call]) -> Bool
   is_unchanged(was, now)
 }
 
-pub type TextCall = feed(Text) | finish
+pub type TextCall = feed(Text) | take_back(Size) | finish
 
 // The same goes for raw text, where a final node also keeps its span.
 pub fn stays_if_final_in_text(take input: TextCompleter, id: Int, calls: [TextCall]) -> Bool {
@@ -80,6 +80,7 @@ pub fn stays_if_final_in_text(take input: TextCompleter, id: Int, calls: [TextCa
 
     match call {
       :feed(chunk) => input.feed(chunk) catch _ {}
+      :take_back(count) => input.take_back(count) catch _ {}
       :finish => input.finish() catch _ {}
     }
   }

@@ -84,20 +84,20 @@ pub fn TextCompleter.feed(edit self, chunk: Str) fails TextRefusal {
 // Removes the last characters, as if they had never been fed. If the input is finished or has too
 // few, or a final node depends on any of them, this fails and changes nothing.
 pub fn TextCompleter.take_back(edit self, count: Size) fails TakeBackRefusal {
+  claim if fails { identical(self, old self) }
+  claim if old @is_finished { fails } else if count == 0 { succeeds }
+
   if @is_finished { fail :finished }
   if count > @reader.char_count { fail :too_few(@reader.char_count) }
-
-  most = @reader.char_count - @reader.final_char_count
-  if count > most { fail :final(most) }
+  if count > @reader.loose_count() { fail :final(@reader.loose_count()) }
 
   offset = @recent_start()
   for _ in 0..count { pop_char(edit @recent) }
 
   // The reader may go back further than it's asked to, and then has to catch up.
   @reader.rewind(@reader.char_count - count)
-  _ = @reader.read(to_text(@recent.list_from(@reader.piece.end - offset))) catch _ {
-    panic("text that was accepted can be read again")
-  }
+  unread = @recent.list_from(@reader.piece.end - offset) else panic("a mark is in the recent text")
+  _ = @reader.read(to_text(unread)) catch _ { panic("text that was accepted can be read again") }
 }
 
 // In UTF-8, these are the bytes that come after a character's first.
@@ -135,7 +135,7 @@ fn TextCompleter.accept(edit self, chunk: Str, ended: [Lexeme], take next: Reade
 fn TextCompleter.recent_start(self) -> Size { @reader.piece.end - @recent.count() }
 
 fn TextCompleter.open_piece(self) -> List<u8> {
-  @recent.list_from(@reader.piece.start - @recent_start())
+  @recent.list_from(@reader.piece.start - @recent_start()) else panic("the open piece is recent")
 }
 
 // Returns the bytes of a span that are in the chunk that's being accepted.

@@ -26,7 +26,7 @@ pub type Reader {
   pub readonly char_count: Size = 0,
 
   // How many characters had been read when the last token ended. The final nodes depend on those.
-  pub readonly final_char_count: Size = 0,
+  final_char_count: Size = 0,
   mark: Mark = Mark { piece: Span { start: 0, end: 0 }, state: start, char_count: 0 },
 }
 
@@ -43,8 +43,12 @@ pub fn Reader.new(rules: TextGrammar) -> Reader {
 
 // Returns the tokens that the chunk ends. A failure leaves the reader partway, so use a copy.
 pub fn Reader.read(edit self, chunk: Str) -> List<Lexeme> fails Impossible {
+  claim if succeeds { @piece.end == old @piece.end + chunk.size }
+
   var ended = List<Lexeme>()
   for c in chunk.chars {
+    invariant @piece.end + _rest.size == old @piece.end + chunk.size
+
     offset = @piece.end
     token_count = ended.size
     if not @read_char(c, edit ended) { fail Impossible { offset } }
@@ -63,6 +67,11 @@ pub fn Reader.read(edit self, chunk: Str) -> List<Lexeme> fails Impossible {
 
 fn Reader.set_mark(edit self, take earlier: Frozen<Mark>?) {
   @mark = Mark { piece: @piece, state: @state, char_count: @char_count, earlier }
+}
+
+// Returns how many of the last characters no final node depends on.
+pub fn Reader.loose_count(self) -> Size {
+  Size.of(@char_count - @final_char_count) else panic("no final character is taken back")
 }
 
 // Goes back to the last mark that has at most this many characters before it.

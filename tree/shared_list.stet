@@ -57,13 +57,17 @@ pub fn SharedList.at(self, index: Size) -> read T {
   }
 }
 
-// Returns the items from `start` on, without passing over the earlier ones.
-pub fn SharedList.list_from(self, start: Size) -> List<T> {
-  proved require start <= @items.size
+// Returns the items from `start` on, without visiting the others, or none if that's out of range.
+pub fn SharedList.list_from(self, start: Int) -> List<T>? {
+  claim if result is some(listed) { listed.size == @items.size - start }
+
+  if not 0 <= start <= @count() { return none }
 
   var found = List<T>()
   tail_start = @count() - @tail.size
   for number in start / chunk_size..tail_start / chunk_size {
+    invariant found.size == max(number * chunk_size - start, 0)
+
     block = @blocks.get(number / chunks_per_block) else @chunks
     found.extend(block[number % chunks_per_block][max(start - number * chunk_size, 0)..])
   }

@@ -27,7 +27,7 @@ test "the items are listed from any start" {
   count = each(1, chunk_size, block_size, block_size + 2 * chunk_size) + each(-1..=1)
   list = counting_to(count)
   for start in [0, 1, chunk_size - 1, chunk_size, block_size - 1, block_size + 1, count] {
-    if start <= count { expect list.list_from(start) == contents(list)[start..] }
+    expect list.list_from(start) == if start <= count { copy contents(list)[start..] } else { none }
   }
 }
 
