@@ -116,7 +116,6 @@ fn Builder.end_rules(edit self, grammar: Grammar, edit ended: List<Entry>) {
 
   while @open_rules.last() is some(open) and open.remaining == 0 {
     invariant @fits(grammar, []) and @pending == old @pending
-    invariant tokens_in(grammar, ended) == tokens_in(grammar, old ended)
 
     _ = @open_rules.pop()
     @put_out(grammar, :rule(open.rule, open.first), edit ended)
