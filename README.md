@@ -178,6 +178,7 @@ build can grow with the square of either. A choice among 20,000 keywords takes a
 | On a `TextCompleter` | |
 |-|-|
 | `feed(chunk)` | Adds any number of whole characters. If no valid text could go on with them, or the input is finished, it changes nothing, and fails with a `TextRefusal` that has the offset of the first impossible one |
+| `take_back(count)` | Removes the last `count` characters, or [fails](#taking-characters-back) and changes nothing |
 | `ending()` | The text to append: the open piece's rest, and then the placeholders |
 | `completion()` | The ending's tokens that are wholly invented |
 | `snapshot()` | The tree of the input and its ending |
@@ -202,6 +203,26 @@ however long that piece is, except that a token's text is joined once, when it e
 the open token's text too, which takes about a fifth of a millisecond for each megabyte. An array of a
 million numbers, in chunks of 20 characters with a snapshot after each, takes about a second.
 
+### Taking characters back
+
+After `take_back(count)`, the input is as if it had only been fed the shorter text. The count is of
+characters, so `é` is one, and they needn't have come in one chunk. It can't be negative.
+
+**A final node is never undone,** so a take-back can only reach the skipped text and the open token
+that come after the last final token. It can't remove a character that ended that token, either. In
+JSON, `[1, tr` can go back to `[1,` and no further, and `[12 ` has to keep its space. To go back
+further, use an earlier copy, or feed the shorter text to a new input.
+
+| `TakeBackRefusal` | Why |
+|-|-|
+| `:finished` | The input is finished, so even a count of 0 fails |
+| `:too_few(n)` | The input has only n characters |
+| `:final(n)` | Taking back more than n characters would undo a final node |
+
+The call takes a few microseconds, plus time in proportion to the count, however long the input and
+its pieces are. For its sake, skipped text stays in memory until the next token ends, at a little over
+its own size.
+
 ## What's proved
 
 For whole tokens, and every grammar that's accepted:
@@ -224,11 +245,12 @@ For whole tokens, and every grammar that's accepted:
 
 For raw text, less is proved:
 
-- A `feed` or a `finish` that fails changes nothing, and a finished input refuses every chunk.
+- A `feed`, a `take_back` or a `finish` that fails changes nothing. A finished input refuses every
+  chunk and every take-back, and no other refuses a count of 0.
 - A snapshot is a parse tree. All that's below a final node is final, and all that's below an invented
   node is invented.
 - A final node has the same label, name, text, `children()`, `tokens()` and `span()` in every later
-  snapshot.
+  snapshot, even after a take-back.
 
 `Grammar.new` is proved to end too, and to accept no grammar that's over `max_table_size`. No index
 in the package's own code can be out of range.
@@ -259,13 +281,15 @@ The first three are compared with slow models on random grammars.
 - Which of two equally short completions is given.
 - Which `Refusal` or `GrammarError` is given, and the text of those and of a printed node.
 
-All the rest about raw text is only tested. The first five of these are compared with a slow model, on
+All the rest about raw text is only tested. The first six of these are compared with a slow model, on
 random grammars, patterns and chunks.
 
 - That the text followed by its ending is valid and has just the snapshot's tokens, and that no valid
   text that starts with the input has fewer.
 - That it makes no difference how the text is cut into chunks.
 - Which chunks are refused and at what offset, and when `finish` succeeds.
+- Which take-backs fail and why, and that any other leaves the tree, labels, spans, ending and expected
+  kinds of a fresh input that was fed the shorter text.
 - The ending's exact text, `expected()`, `is_complete()`, and which label, span and typed size a node has.
 - Which grammars are refused because a piece can't be parted.
 - The notation of patterns, the other reasons to refuse a grammar, and time and memory.
