@@ -234,39 +234,41 @@ For whole tokens, and every grammar that's accepted:
 - A `push` or a `finish` that fails changes nothing.
 - A snapshot is a parse tree: its root is the first rule, and each rule's `children()` match that
   rule. The root's `tokens()` have the kinds and texts that were pushed, and then `completion()`'s.
-- Each token that was pushed is final, and so is each node with a lower id. Each token of the
-  completion is invented. All that's below a final node is final, and all that's below an invented
-  node is invented, so no invented node holds anything that was typed. After `finish`, every node is
-  final.
+- Each token that was pushed is final, and so is every node that ends before it. Each token of the
+  completion is invented. After `finish`, every node is final.
+- All that's inside a final node is final, and all that's inside an invented node is invented. So no
+  invented node holds anything that was typed.
 - A final node has the same label, name, text, `children()` and `tokens()` in every later snapshot.
 - After n tokens, a snapshot has at most n + 1 times `max_nodes_per_token` nodes.
 - Every call on a `Completer`, a `Snapshot` or a `Node` ends, and so does printing a node. None of
   them panics, unless memory runs out or a count of nodes or symbols passes 2^56.
 
-For raw text, less is proved:
+For raw text, much less is proved. In particular, no proof says that a snapshot or an ending fits the
+text that you fed, or that a call won't panic. Those are [only tested](#whats-only-tested).
 
-- A `feed`, a `take_back` or a `finish` that fails changes nothing. A finished input refuses every
-  chunk and every take-back, and no other refuses a count of 0.
-- A snapshot is a parse tree. All that's below a final node is final, and all that's below an invented
-  node is invented.
+- A `feed`, a `take_back` or a `finish` that fails changes nothing.
+- A finished input refuses every chunk and every take-back. Before that, `take_back(0)` is never refused.
+- A snapshot is a parse tree of some valid sequence of tokens.
+- All that's inside a final node is final, and all that's inside an invented node is invented.
 - A final node has the same label, name, text, `children()`, `tokens()` and `span()` in every later
   snapshot, even after a take-back.
 
-`Grammar.new` is proved to end too, and to accept no grammar that's over `max_table_size`. No index
-in the package's own code can be out of range.
+`Grammar.new` is proved to end too, and to accept no grammar that's over `max_table_size`.
 
 ### Where the proofs stop
 
-They start from the plain numbered rules that a grammar's text is turned into, with their names and
-placeholders. So "valid" means valid by those rules.
+Reading your grammar's text isn't proved. So "valid" means valid by the rules and placeholders as the
+package has read them.
 
-They rely on tables that are checked at run time, each time that a grammar is built. The proofs hold
-for any that pass, but working them out isn't proved. A bug there would make `Grammar.new`
-panic or refuse a good grammar. It has six other calls of `panic`, which only a bug should reach, and
-it uses the libraries `graph` and `scan`, whose panics aren't ruled out.
+Working out the parser's tables isn't proved either. They're checked each time that a grammar is built,
+and the proofs hold for any that pass. So a bug there would make `Grammar.new` panic or refuse a good
+grammar. It could also panic through a bug elsewhere in it, or in the libraries `graph` and `scan`.
 
-`stet add` counts a package's panics and loops without proving its claims, so it still lists some
-that are ruled out above. `stet prove deps` proves the claims in your own project.
+The code that builds a grammar or reads raw text checks some of its own indexes and assumptions as it
+runs, and panics if one is wrong. Only a bug should cause that, but no proof rules it out.
+
+`stet add` lists some possible panics and endless loops that the proofs rule out, since it doesn't run
+them. To run the proofs in your own project, use `stet prove deps`.
 
 ### What's only tested
 
