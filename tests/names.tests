@@ -1,5 +1,6 @@
 // A kind of token is written either with quotes or without them, and never both ways.
-import completer { Grammar, TextGrammar }
+import completer { Completer, Grammar, GrammarError, TextGrammar }
+import random
 import ./languages { fed }
 
 fn field_rules(kind: Str) -> Text {
@@ -15,7 +16,7 @@ fn with_names(rules: Str) -> TextGrammar {
   TextGrammar.new(rules, [("name", "x")], [("name", "[a-z]+")], [" +"])
 }
 
-fn verdict<T>(build: fn() -> T fails completer.GrammarError) -> Text {
+fn verdict<T>(build: fn() -> T fails GrammarError) -> Text {
   _ = build() catch e { return "{e}" }
   "accepted"
 }
@@ -42,4 +43,30 @@ test "a rule may share a keyword's name, and a kind with a pattern may always be
 test "a quote counts even in a rule that's never reached" {
   expect verdict(() => with_names("s = name\nold = \"name\""))
     .starts_with(`line 2, column 7: the kind "name"`)
+}
+
+// a and b have placeholders, and r1 is also a rule's name.
+const spellings: List<Text> = ["a", "b", `"a"`, `"b"`, `"c"`, `"r1"`]
+
+test "words that are written differently are different kinds, or else the grammar is refused" (
+  seed: u64,
+) {
+  var rng = random.new(seed)
+  bodies = List.filled_by(1 + rng.below(3), _ => {
+    List.filled_by(1 + rng.below(3), _ => copy spellings[rng.below(spellings.size)])
+  })
+
+  // Each word has a line to itself, and only the first rule is reached.
+  var lines = List<Text>()
+  for rule, body in bodies { lines.extend(["r{rule} ="] + body) }
+  clash = lines.find_where(line => line.starts_with(`"`) and lines.has(line.trim_chars(`"`)))
+
+  grammar = Grammar.new(lines.join("\n"), [("a", "A"), ("b", "B")]) catch e {
+    expect clash is some(at) and "{e}".starts_with("line {at + 1}, column 1: the kind {lines[at]} ")
+    return
+  }
+
+  kinds = Completer.new(grammar).completion().map(token => token.kind)
+  for at, word in bodies[0] { expect kinds.find(kinds[at]) == bodies[0].find(word) }
+  expect clash is none
 }
