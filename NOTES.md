@@ -26,9 +26,11 @@
     from a fresh input that was fed the shorter text.
 13. A take-back fails exactly when my input is finished, or has too few characters, or has a final node
     that isn't final in the shorter text. One that fails changes nothing.
+14. A grammar that writes a kind both with quotes and without is refused when I give it.
 
 ## Other rules
-- Quotes are only a way to spell a kind's name, so `"string"` and `string` are the same kind.
+- A kind that's written both ways is a problem of names, and comes after the others of syntax and
+  names. If there are several such kinds, the one that's quoted first is reported.
 - A rule can't have the name of a kind that's in the placeholders, and neither can be given twice.
 - A blank alternative is refused, so that a stray `|` can't make a rule optional.
 - A rule that the first one never reaches is ignored, though its names still have to be defined.

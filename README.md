@@ -53,6 +53,11 @@ demo/main.stet previews JSON that way, and `stet run demo/main.stet` runs it.
 | `()` | Nothing |
 | `# …` | A comment, to the end of the line |
 
+**Write each kind one way,** either with quotes or without. `"string"` and `string` would be the same
+kind, so a grammar that has both is refused, even if one is in a rule that's never reached. If you
+meant a keyword and a kind of text, rename the kind. A rule may share a keyword's name, as in
+`select = "select" name`.
+
 The next token has to decide each choice, so the grammar is LL(1). One that isn't, or that has a rule
 that can never end, fails with a `GrammarError`, which says where and why. If two alternatives are
 equally short, a completion uses the first.

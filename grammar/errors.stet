@@ -1,6 +1,8 @@
 // The reasons why a grammar is refused.
 import scan
 
+// `written_both_ways` has a kind that the rules write both with quotes and without.
+//
 // Each case from `endless` to `conflict` holds the name of a rule. A conflict also has a kind of
 // token, and `too_large` and `table_too_large` have the limit.
 //
@@ -11,6 +13,7 @@ pub type Problem =
   | syntax(Text)
   | undefined(Text)
   | defined_twice(Text)
+  | written_both_ways(Text)
   | table_too_large(Size)
   | endless(Text)
   | too_long(Text)
@@ -36,6 +39,8 @@ Problem is Shown {
       :syntax(message) => message
       :undefined(name) => "{name} is neither a rule nor a kind of token with a placeholder"
       :defined_twice(name) => "{name} is defined twice"
+      :written_both_ways(kind) => "the kind \"{kind}\" is written both with quotes and without, "
+        + "so rename it or write it one way"
       :table_too_large(limit) =>
         "the rules times the kinds of token are more than {limit}, which is max_table_size"
       :endless(rule) => "{rule} can never end"

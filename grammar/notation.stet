@@ -51,6 +51,7 @@ pub fn read(text: Str, placeholders: [(Str, Str)]) -> Definition {
   reader.declare_rules(all_words)
   bodies = all_words[1..].split_where(word => word.meaning is :definition(_))
   for rule, body in bodies { reader.read_body(rule, body) }
+  reader.check_spellings(all_words)
 
   without_unused_rules(reader)
 }
@@ -66,6 +67,22 @@ fn Reader.declare_rules(edit self, all_words: [Word]) {
     @bare_names[name] = :rule(@rules.size)
     @rules.push([])
     @origins.push(Origin { name: Frozen.of(name), offset: word.offset, is_helper: false })
+  }
+}
+
+// A keyword "string" beside a kind called string would silently be that kind.
+fn Reader.check_spellings(self, all_words: [Word]) {
+  var bare_kinds = Set<Text>()
+  for word in all_words {
+    if word.meaning is :name(name) and @bare_names.get(name) is some(:token(_)) {
+      bare_kinds.add(name)
+    }
+  }
+
+  for word in all_words {
+    if word.meaning is :quoted(name) and bare_kinds.has(name) {
+      fail error_at(@text, word.offset, :written_both_ways(name))
+    }
   }
 }
 

@@ -40,7 +40,7 @@ test "unused rules are dropped, but their names are still checked" {
 }
 
 test "a quoted kind is its own placeholder, unless it's given one" {
-  definition = read(`a = "," ";" "word" word`, [(",", ", "), ("word", "x")])
+  definition = read(`a = "," ";" word`, [(",", ", "), ("word", "x")])
   expect definition.kinds.all.map(kind => "{kind.name}={kind.placeholder.value}")
     == [",=, ", "word=x", ";=;"]
 }

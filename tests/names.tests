@@ -45,6 +45,13 @@ test "a quote counts even in a rule that's never reached" {
     .starts_with(`line 2, column 7: the kind "name"`)
 }
 
+test "it's a problem of names, so it comes before those of the tables" {
+  expect Grammar.new(`s = a | "a"`, [("a", "A")], max_table_size: each(0, 100)) fails GrammarError {
+    problem: :written_both_ways("a"),
+    ..,
+  }
+}
+
 // a and b have placeholders, and r1 is also a rule's name.
 const spellings: List<Text> = ["a", "b", `"a"`, `"b"`, `"c"`, `"r1"`]
 
