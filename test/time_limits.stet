@@ -29,9 +29,9 @@ fn fed(grammar: TextGrammar, text: Str) -> TextCompleter {
   input
 }
 
-// Writes a piece many times, with its own number for N.
+// Writes a piece many times, with its own number for N, and the next for M.
 fn numbered(count: Size, piece: Str) -> Text {
-  List.filled_by(count, i => piece.replace("N", "{i}")).join("")
+  List.filled_by(count, i => piece.replace("N", "{i}").replace("M", "{i + 1}")).join("")
 }
 
 const field = ` ("setting_N" "=" number)?`
@@ -58,8 +58,57 @@ fn feed_fields(edit tally: Tally) {
   })
 }
 
+// However 2,000 fields are written, no character or question may cost the square of that, and few
+// characters may cost as much as the fields do.
+fn feed_every_shape(edit tally: Tally) {
+  shapes: List<(Str, Text)> = [
+    ("optional", numbered(2000, field)),
+    ("repeated", numbered(2000, ` ("setting_N" "=" number)*`)),
+    ("named", numbered(2000, " fN") + numbered(2000, "  fN =" + field)),
+    ("chained", " f0" + numbered(2000, "  fN ={field} fM") + "  f2000 = ()"),
+    ("chosen", ` ("-"` + numbered(2000, ` | "setting_N" "=" number`) + ")*"),
+  ]
+
+  names = "setting_1_name ".repeat(100_000)
+  texts: List<(Str, Text)> = [
+    ("every field", numbered(2000, line) + "''"),
+    ("names like theirs, where they're allowed", names + "''"),
+    ("names like theirs, where they aren't", "''" + names),
+    ("a long token that passes them all", "setting_0=1'" + "ab".repeat(1_000_000) + "'"),
+    ("a long comment that could be that token", "setting_0=1'#" + "ab".repeat(1_000_000) + "!''"),
+  ]
+
+  for (shape, fields) in shapes {
+    grammar = TextGrammar.new(
+      "s = name* fields quote name*  fields =" + fields,
+      [("number", "0"), ("name", "setting_0_name"), ("quote", "''")],
+      [("number", `\d+`), ("name", `setting_\d+_name`), ("quote", "'#?(ab)*'")],
+      [`\s+`, "'#(ab)*!"],
+    )
+
+    for (what, text) in texts {
+      tally.limit("{shape} fields: {what}", 1s, () => fed(grammar, text).finish())
+    }
+
+    tally.limit("{shape} fields: questions and refusals", 2s, () => ask_often(grammar))
+  }
+}
+
+fn ask_often(grammar: TextGrammar) {
+  for text in ["setting_", "setting_1000=1 setting_"] {
+    var input = fed(grammar, text)
+    for _ in 0..100 {
+      confirm(input.ending().ends_with("''"), "the quote is still needed")
+      confirm(input.expected().has("setting_1999"), "the last field can come")
+      input.feed("1999=1 '' s?") catch _ { continue }
+      panic("? is refused")
+    }
+  }
+}
+
 fn main() -> u8 {
   var tally = Tally {}
   feed_fields(edit tally)
+  feed_every_shape(edit tally)
   if tally.stopped_count == 0 { 0 } else { 1 }
 }
