@@ -5,13 +5,16 @@ import ./grammar/kinds { Kind }
 import ./text/automaton { Automaton, start }
 import ./text/characters { Code, code_of }
 import ./text/gaps { gap }
+import ./text/kind_sets { KindSet }
 import ./text/parting { find_clash }
 import ./text/patterns { Outcome, Patterns }
+import ./text/recognizer { find_starters }
 
 // A copy shares everything with the original, so one grammar can serve many inputs.
 pub type TextGrammar {
   internal readonly grammar: Grammar,
   internal readonly machine: Frozen<Automaton>,
+  internal readonly starters: Frozen<List<KindSet>>,
   spellings: Frozen<List<Spelling>>,
 }
 
@@ -42,7 +45,12 @@ pub fn TextGrammar.new(
     fail error(:inseparable(piece, grammar.kind(clash.next_kind).name))
   }
 
-  TextGrammar { grammar, machine: Frozen.of(machine), spellings: Frozen.of(spellings) }
+  TextGrammar {
+    grammar,
+    machine: Frozen.of(machine),
+    starters: Frozen.of(find_starters(grammar.tables)),
+    spellings: Frozen.of(spellings),
+  }
 }
 
 // They're added in the order in which they win a tie.

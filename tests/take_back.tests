@@ -1,5 +1,5 @@
 // Examples of taking back the last characters of a raw text.
-import completer { Snapshot, Span, TakeBackRefusal, TextCompleter }
+import completer { Snapshot, Span, TakeBackRefusal, TextCompleter, TextGrammar }
 import ./languages { bindings, fed, json, slashes }
 
 fn second_token(now: Snapshot) -> Text { "{now.root().tokens()[1]}" }
@@ -111,4 +111,12 @@ test "a refusal says why" {
   expect "{TakeBackRefusal.too_few(1)}" == "the input has only 1 character"
   expect "{TakeBackRefusal.final(2)}"
     == "taking back more than 2 characters would undo a final node"
+}
+
+test "a take-back brings back the optional parts that a long open token had passed over" {
+  rules = TextGrammar.new(`s = "a" "b"? quote`, [("quote", "''")], [("quote", "'x*'")])
+  var input = fed(rules, "a'" + "x".repeat(2000))
+  input.take_back(2001)
+  expect input.expected() == ["quote", "b"]
+  expect input.feed("b") succeeds
 }

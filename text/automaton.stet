@@ -3,6 +3,7 @@
 import graph { Graph }
 import ../tree/builder { add_counts }
 import ./characters { Code, Run, char_of, code_of }
+import ./kind_sets { KindSet }
 import ./patterns { Outcome, Patterns }
 
 // The state before a piece's first character. No character leads back to it.
@@ -16,7 +17,15 @@ pub type Automaton {
 }
 
 // The edges are in order of their characters. There's an outcome if the text is a whole match.
-pub data State { edges: List<Edge>, outcome: Outcome?, prospects: List<Prospect> = [] }
+pub data State {
+  edges: List<Edge>,
+  outcome: Outcome?,
+  prospects: List<Prospect> = [],
+
+  // The kinds of token among the prospects.
+  kinds: KindSet = KindSet.of([]),
+}
+
 pub data Edge { run: Run, target: Size }
 
 // An outcome that a piece could still have, and the fewest characters that it needs for that.
@@ -91,6 +100,10 @@ fn Automaton.find_prospects(edit self, edit budget: Budget) fails TooLarge {
         queue.push_back((source, add_counts(distance, 1)))
       }
     }
+  }
+
+  for edit state in @states {
+    state.kinds = KindSet.of(state.prospects.filter_map(prospect => prospect.outcome.kind()))
   }
 }
 

@@ -5,7 +5,7 @@ import ../tree/spans { Span }
 import ./automaton { start }
 import ./characters { code_of }
 import ./patterns { Outcome }
-import ./recognizer { Recognizer }
+import ./recognizer { Candidate, Recognizer }
 
 // A token that has been read.
 pub data Lexeme { kind: Size, span: Span }
@@ -17,7 +17,8 @@ pub data Impossible { offset: Size }
 pub type Reader {
   pub readonly rules: TextGrammar,
 
-  // It has had the tokens before the open piece.
+  // It has had the tokens before the open piece. Once that can only be a token, it has also dropped
+  // the optional symbols that the token has to pass over, so that each is passed just once.
   recognizer: Recognizer,
 
   // The open piece ends where the input does. If there's none, it's empty and in the start state.
@@ -27,18 +28,26 @@ pub type Reader {
 
   // How many characters had been read when the last token ended. The final nodes depend on those.
   final_char_count: Size = 0,
-  mark: Mark = Mark { piece: Span { start: 0, end: 0 }, state: start, char_count: 0 },
+  mark: Mark,
 }
 
-// A place to read again from. No token has ended since, so the recognizer is still the same.
-type Mark { piece: Span, state: Size, char_count: Size, earlier: Frozen<Mark>? = none }
+// A place to read again from. No token has ended since.
+type Mark {
+  recognizer: Recognizer,
+  piece: Span,
+  state: Size,
+  char_count: Size,
+  earlier: Frozen<Mark>? = none,
+}
 
 // There's a mark after the character that ended the last token, and then after each this many
 // bytes.
 const mark_spacing = 512
 
 pub fn Reader.new(rules: TextGrammar) -> Reader {
-  Reader { rules, recognizer: Recognizer.new(rules.grammar.tables) }
+  recognizer = Recognizer.new(rules.grammar.tables)
+  mark = Mark { recognizer, piece: Span { start: 0, end: 0 }, state: start, char_count: 0 }
+  Reader { rules, recognizer, mark }
 }
 
 // Returns the tokens that the chunk ends. A failure leaves the reader partway, so use a copy.
@@ -66,7 +75,13 @@ pub fn Reader.read(edit self, chunk: Str) -> List<Lexeme> fails Impossible {
 }
 
 fn Reader.set_mark(edit self, take earlier: Frozen<Mark>?) {
-  @mark = Mark { piece: @piece, state: @state, char_count: @char_count, earlier }
+  @mark = Mark {
+    recognizer: @recognizer,
+    piece: @piece,
+    state: @state,
+    char_count: @char_count,
+    earlier,
+  }
 }
 
 // Returns how many of the last characters no final node depends on.
@@ -80,6 +95,7 @@ pub fn Reader.rewind(edit self, char_count: Size) {
     @mark = @mark.earlier?.value else panic("no final character is taken back")
   }
 
+  @recognizer = @mark.recognizer
   @piece = @mark.piece
   @state = @mark.state
   @char_count = @mark.char_count
@@ -92,8 +108,8 @@ fn Reader.read_char(edit self, c: Char, edit ended: List<Lexeme>) -> Bool {
   }
 
   state = @rules.machine.state(next)
-  if next != @state and not state.prospects.any(prospect => @allows(prospect.outcome)) {
-    return false
+  if next != @state and not @rules.machine.can_be_skipped(next) {
+    if not @recognizer.skip_to(@rules.grammar.tables, @rules.starters, state.kinds) { return false }
   }
 
   can_go_on = not state.edges.is_empty()
@@ -118,16 +134,15 @@ pub fn Reader.end_piece(edit self, edit ended: List<Lexeme>) -> Bool {
   true
 }
 
-fn Reader.allows(self, outcome: Outcome) -> Bool {
-  if outcome is :token(kind) { @recognizer.accepts(@rules.grammar.tables, kind) } else { true }
+fn Reader.candidates(self, state: Size) -> List<Candidate> {
+  @recognizer.candidates(@rules.grammar.tables, @rules.starters, @rules.machine.state(state).kinds)
 }
 
 // Returns the kinds that the open token could have, in order. If there's no open piece, or it could
 // be skipped, they're those of the next token.
 pub fn Reader.expected(self) -> List<Size> {
   state = if @rules.machine.can_be_skipped(@state) { start } else { @state }
-  prospects = @rules.machine.state(state).prospects.filter(prospect => @allows(prospect.outcome))
-  prospects.filter_map(prospect => prospect.outcome.kind()).sorted()
+  @candidates(state).map(next => next.kind).sorted()
 }
 
 // How an open piece is completed: the text to add, the state after that, and the piece's kind if
@@ -139,11 +154,8 @@ pub fn Reader.rest(self) -> Rest {
   if @state == start { return Rest { text: "", state: start, kind: none } }
 
   machine = @rules.machine.value
-  options = machine.state(@state).prospects.filter_map(prospect => {
-    kind = prospect.outcome.kind()
-    count = (try @shortfall_after(kind)) + if kind is none { 0 } else { 1 }
-    (prospect.outcome, count)
-  })
+  var options = @candidates(@state).map(next => (Outcome.token(next.kind), next.shortfall + 1))
+  if machine.can_be_skipped(@state) { options.push((:skipped, @recognizer.shortfall())) }
 
   fewest = options.map(((_, count)) => count).min()
   goals = options.filter(((_, count)) => count == fewest).map(((outcome, _)) => outcome)

@@ -7,12 +7,30 @@ test "a recognizer agrees with the proved parser" (seed: u64) {
   var rng = random.new(seed)
   grammar = random_sample(edit rng).grammar
   shared = grammar.tables.value
+  starters = find_starters(shared)
   var proved = Completer.new(grammar), quick = Recognizer.new(shared)
   for _ in 0..30 {
     expect quick.shortfall() == proved.completion().size
     for number, kind in grammar.kinds() {
-      expect quick.accepts(shared, number) == proved.expected().has(kind.name)
-      expect quick.accepts(shared, number) == (quick.after(shared, number) is not none)
+      expect (quick.after(shared, number) is not none) == proved.expected().has(kind.name)
+    }
+
+    // Asking about any set of kinds at once is the same as asking about each.
+    for picks in 0..1 << grammar.kinds().size {
+      kinds = List
+        .filled_by(grammar.kinds().size, kind => Size(kind))
+        .filter(kind => (picks >> kind) % 2 == 1)
+      singly = kinds.filter_map(kind => Candidate {
+        kind,
+        shortfall: try quick.after(shared, kind)?.shortfall(),
+      })
+
+      expect quick.candidates(shared, starters, KindSet.of(kinds)).sorted_by(next => next.kind)
+        == singly
+
+      var ahead = copy quick
+      expect ahead.skip_to(shared, starters, KindSet.of(kinds)) == not singly.is_empty()
+      expect kinds.all(kind => ahead.after(shared, kind) == quick.after(shared, kind))
     }
 
     name = rng.choice(proved.expected()) else break
