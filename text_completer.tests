@@ -181,3 +181,8 @@ test "a node has no span if it has no tokens, or they were given whole" {
   expect now.root().children().map(child => child.span()?.end) == [none, 1, none, 2, none]
   expect Completer.new(rules.grammar).snapshot().root().span() is none
 }
+
+test "a set can have a bracket that's escaped, or isn't before a colon" {
+  expect fed(TextGrammar.new(`s = "a" "b"`, skipped: [`[\[:s]+`]), "a[:sb").is_complete()
+  expect fed(TextGrammar.new(`s = "a" "b"`, skipped: [`[[\]]+`]), "a[]b").is_complete()
+}

@@ -94,3 +94,11 @@ test "any pattern is accepted or refused" (picks: List<u8>, junk: Text) {
     expect not with_name(text, "x").is_empty()
   }
 }
+
+test "a POSIX class is refused" {
+  pattern = each("[[:space:]]+", "[^[:alpha:]]+", "[_[:digit:]]+")
+  message = "the pattern `{pattern}` can't be used: "
+    + `there are no POSIX classes like [:alpha:], so write \[ to match a bracket`
+  expect verdict(`s = "a" "b"`, [], [], [pattern]) == message
+  expect with_name(pattern, "x") == message
+}
