@@ -48,3 +48,24 @@ test matched {
   "."           => `. has no special meaning here, so write \. to match it`
   `{2}`         => `{ has no special meaning here, so write \{ to match it`
 }
+
+const members: List<Text> = ["", "[", ":", `\[`, `\:`, `\\`, "!-[", ":-a", "a"]
+
+test "a set is refused just if it has a bare [ before a colon, and otherwise matches its members" {
+  is_negated = each(false, true)
+  for first in members {
+    for second in members {
+      for third in members {
+        parts = [first, second, third].filter(part => not part.is_empty()) + ["z"]
+        found = matched((if is_negated { "[^" } else { "[" }) + parts.join("") + "]")
+        if parts.join(" ").replace(`\[`, "").contains("[ :") {
+          expect found.starts_with("there are no POSIX classes")
+        } else {
+          listed = parts.map(part => matched("[{part}]")).join("")
+          expect found.char_list()
+            == probes.char_list().filter(c => listed.contains("{c}") != is_negated)
+        }
+      }
+    }
+  }
+}
