@@ -26,7 +26,8 @@
     from a fresh input that was fed the shorter text.
 13. A take-back fails exactly when my input is finished, or has too few characters, or has a final node
     that isn't final in the shorter text. One that fails changes nothing.
-14. A grammar that writes a kind both with quotes and without is refused when I give it.
+14. A grammar that writes a kind both with quotes and without, or has a POSIX class in a set, is
+    refused when I give it.
 
 ## Other rules
 - A kind that's written both ways is a problem of names, and comes after the others of syntax and
@@ -55,6 +56,8 @@
   open, as a line feed does for `#[^\n]*\n?`.
 - A kind that no rule uses is still read, so it can extend a piece or win a tie, and its placeholder
   has to read as that kind. Nothing has to be parted from it.
+- A `[` before a `:` is refused even as the end of a range, as in `[A-[:]`. The `[` that opens a set
+  isn't inside it, so `[:alpha:]` is still a set of those characters.
 - A pattern for a kind that the grammar doesn't have is refused, and so is a second one for a kind.
 - A grammar for text reports a problem of its rules first, then of its patterns, then of its tables'
   size, then of its placeholders, and then of parting.

@@ -154,7 +154,8 @@ A kind without a pattern matches just its name.
 | `a?`, `a*`, `a+` | At most one, any number, and at least one |
 
 There's no `.`, `^`, `$`, `a{2}` or `a+?`. They're refused, so that they can't be mistaken for what
-they mean elsewhere.
+they mean elsewhere. So is a POSIX class like `[[:space:]]`: inside a set, a `[` directly before a `:`
+has to be written `\[`.
 
 A *piece* is a token, or skipped text. It takes the next character whenever it could then still become
 a match of any pattern, whether or not the rules allow that kind there. Otherwise it ends, and has to

@@ -56,6 +56,10 @@ fn read_set(edit input: Scanner) -> CharSet fails Malformed {
 
 fn next_member(edit input: Scanner) -> Atom fails Malformed {
   first = input.next() else fail malformed("a [ has no ]")
+  if first == '[' and input.peek() == ':' {
+    fail malformed(`there are no POSIX classes like [:alpha:], so write \[ to match a bracket`)
+  }
+
   read_member(edit input, first)
 }
 
