@@ -1,6 +1,7 @@
 // Checks that no shape of grammar makes the built package crawl. Each limit is on CPU time, and is
 // several times what the work takes.
-import completer { TextCompleter, TextGrammar }
+import completer { Span, TextCompleter, TextGrammar }
+import random
 import tasks
 
 fn confirm(holds: Bool, what: Str) {
@@ -106,9 +107,50 @@ fn ask_often(grammar: TextGrammar) {
   }
 }
 
+// Returns the Chinese character that's this far past U+4E00.
+fn chinese(number: Int) -> Text {
+  "{Char.of(u32(0x4E00 + number)) else panic("it's a character")}"
+}
+
+fn pairs(count: Size) -> List<Text> {
+  List.filled_by(count, i => chinese(2 * i) + chinese(2 * i + 1))
+}
+
+fn among_names(keywords: [Text], skipped: [Text]) -> TextGrammar {
+  rules = "s = (name" + keywords.map(keyword => " | \"{keyword}\"").join("") + ")*"
+  TextGrammar.new(
+    rules,
+    [("name", "甲")],
+    [("name", "[一-龥]+")],
+    skipped.map(pattern => pattern[..]),
+  )
+}
+
+fn build_keywords(edit tally: Tally) {
+  tally.limit("1,500 Chinese keywords, parted by a Chinese comma", 3s, () => {
+    var input = fed(among_names(pairs(1500), ["，"]), "一丁，甲")
+    input.finish()
+    tree = input.snapshot()
+    tokens = tree.root().tokens()
+    confirm(tokens.map(token => token.name()) == ["一丁", "name"], "the kinds")
+    confirm(tokens[0].span() == Span { start: 0, end: 6 }, "the keyword's span")
+    confirm(tokens[1].span() == Span { start: 9, end: 12 }, "the name's span")
+  })
+
+  var rng = random.new(1), words = Set<Text>()
+  while words.size < 250 {
+    words.add(List.filled_by(2 + rng.below(3), _ => chinese(rng.below(20_902))).join(""))
+  }
+
+  tally.limit("250 random keywords, parted by comments", 3s, () => {
+    fed(among_names(words.keys(), [`/\*[^*]*\*/`]), words.keys().join("/**/")).finish()
+  })
+}
+
 fn main() -> u8 {
   var tally = Tally {}
   feed_fields(edit tally)
   feed_every_shape(edit tally)
+  build_keywords(edit tally)
   if tally.stopped_count == 0 { 0 } else { 1 }
 }
