@@ -107,10 +107,9 @@ fn ask_often(grammar: TextGrammar) {
   }
 }
 
-// Returns the Chinese character that's this far past U+4E00.
-fn chinese(number: Int) -> Text {
-  "{Char.of(u32(0x4E00 + number)) else panic("it's a character")}"
-}
+fn character(point: Int) -> Text { "{Char.of(u32(point)) else panic("it's a character")}" }
+fn chinese(number: Int) -> Text { character(0x4E00 + number) }
+fn korean(number: Int) -> Text { character(0xAC00 + number) }
 
 fn pairs(count: Size) -> List<Text> {
   List.filled_by(count, i => chinese(2 * i) + chinese(2 * i + 1))
@@ -147,10 +146,52 @@ fn build_keywords(edit tally: Tally) {
   })
 }
 
+// Whatever is skipped, a grammar with thousands of characters may cost the square of that, and no
+// more, whether it's accepted or refused.
+fn build_every_shape(edit tally: Tally) {
+  sticky = List.filled_by(1000, i => "{korean(i)}[一-龥]*")
+  chain = List.filled_by(1000, i => "{korean(i)}[^{korean(i + 1)}]*")
+  shapes: List<(Str, List<Text>, Bool)> = [
+    ("comments", [`/\*[^*]*\*/`], true),
+    ("one long mark", ["；".repeat(1000)], true),
+    ("many marks", List.filled_by(1000, i => korean(i) + "+"), true),
+    ("many marks, of which only the last parts names", sticky + ["，"], true),
+    ("a chain of marks that each end at the next", chain + [korean(1000)], true),
+    ("the chain without its end", chain, false),
+    ("comments that never end", [`#[^\n]*`], false),
+    ("a mark that runs into just the last character", ["＃龥*"], false),
+    ("nothing", [], false),
+  ]
+
+  for (shape, skipped, can_part) in shapes {
+    tally.limit("1,000 keywords, skipping {shape}", 3s, () => {
+      _ = among_names(pairs(1000), skipped) catch e {
+        return confirm(not can_part and e.problem is :inseparable(_, _), "it's refused")
+      }
+
+      confirm(can_part, "it's accepted")
+    })
+  }
+
+  tally.limit("2,000 rules, and 2,000 kinds that all start alike", 3s, () => build_alike())
+}
+
+// The kind k cuts the Chinese characters into 4,000 runs, and every other kind starts with each.
+fn build_alike() {
+  kinds = List.filled_by(2000, i => ("k{i}", "甲{korean(i)}", "[一-龥]{korean(i)}"))
+    + [("k", "一", "[{List.filled_by(2000, i => chinese(2 * i)).join("")}]")]
+  _ = TextGrammar.new(
+    `s = "k"` + numbered(2000, ` "kN" "!"?`),
+    kinds.map(((name, placeholder, _)) => (name[..], placeholder[..])),
+    kinds.map(((name, _, pattern)) => (name[..], pattern[..])),
+  )
+}
+
 fn main() -> u8 {
   var tally = Tally {}
   feed_fields(edit tally)
   feed_every_shape(edit tally)
   build_keywords(edit tally)
+  build_every_shape(edit tally)
   if tally.stopped_count == 0 { 0 } else { 1 }
 }
