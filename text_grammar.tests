@@ -67,6 +67,14 @@ test "every text of a kind has to be parted, and not just its placeholder" {
   expect verdict("s = n n", [("n", "-1")], [("n", "-?1+")], []).starts_with(`"n" can run into "n"`)
 }
 
+test "of several clashes, the one with the lowest character is reported" {
+  patterns: List<(Str, Str)> = [("p", "p[bc]*"), ("n", "[ac]")]
+  expect verdict(`s = p (n | "b")`, [("p", "p"), ("n", "a")], patterns, [])
+    .starts_with(`"p" can run into "b"`)
+  expect verdict(`s = "c" | "b" | "a"`, [], [], ["#[bc]*"])
+    .starts_with(`skipped text can run into "b"`)
+}
+
 fn least_table_size(rules: Str, pattern: Str) -> Int {
   1000.partition_point(limit => {
     _ = TextGrammar.new(rules, [], [("a", pattern)], max_table_size: limit) catch _ { return true }

@@ -12,8 +12,10 @@ pub const start: Size = 0
 pub type Automaton {
   pub readonly states: List<State>,
 
-  // The lowest character of each run that no state tells apart, in order.
-  pub readonly alphabet: List<Code>,
+  // The ways to start a piece, in order, with the lowest character of each run that no state tells
+  // apart. The second list has those that can start skipped text.
+  pub readonly firsts: List<Move> = [],
+  pub readonly skipped_firsts: List<Move> = [],
 }
 
 // The edges are in order of their characters. There's an outcome if the text is a whole match.
@@ -27,6 +29,7 @@ pub data State {
 }
 
 pub data Edge { run: Run, target: Size }
+pub data Move { code: Code, target: Size }
 
 // An outcome that a piece could still have, and the fewest characters that it needs for that.
 pub data Prospect { outcome: Outcome, distance: Size }
@@ -69,11 +72,20 @@ pub fn Automaton.new(all: Patterns, max_size: Size) -> Automaton fails TooLarge 
     states.push(State { edges, outcome: first_outcome(all, points) })
   }
 
-  every_point = List.filled_by(all.points.size, number => Size(number))
-  alphabet = runs_of(all, every_point).map(run => run.first)
-  var machine = Automaton { states, alphabet }
+  var machine = Automaton { states }
   machine.find_prospects(edit budget)
+  machine.find_firsts(all)
   machine
+}
+
+fn Automaton.find_firsts(edit self, all: Patterns) {
+  every_point = List.filled_by(all.points.size, number => Size(number))
+  for run in runs_of(all, every_point) {
+    target = @step(start, run.first) else continue
+    @firsts.push(Move { code: run.first, target })
+  }
+
+  @skipped_firsts = @firsts.filter(first => @can_be_skipped(first.target))
 }
 
 // Searches backward from the states that have each outcome, breadth first.
