@@ -1,10 +1,9 @@
 # Notes
 
 ## Open questions about the spec
-- **May a take-back undo a final node?** For now it can't, since rules 3 and 10 say that one never
-  changes, and a preview relies on that to redraw only what's new. So a backspace is refused over a
-  token that has ended, like the `,` of `[1,`, and over the character that ended one, like the space
-  of `[12 `. To allow it, those rules would have to hold only until the next take-back.
+- **Should an error escape the pattern that it quotes?** For now it's shown as it was given, since
+  only kinds and tokens' texts were to change. So the error for a malformed pattern that holds a real
+  line feed, and not `\n`, takes two lines.
 
 ## Rules that must always hold
 1. My input followed by its completion always parses.
@@ -28,11 +27,14 @@
     that isn't final in the shorter text. One that fails changes nothing.
 14. A grammar that writes a kind both with quotes and without, or has a POSIX class in a set, is
     refused when I give it.
+15. A refusal or a printed tree is one line, from which I can read back each kind or token's text exactly.
 
 ## Other rules
 - A kind that's written both ways is a problem of names, and comes after the others of syntax and
   names. If there are several such kinds, the one that's quoted first is reported.
 - A rule can't have the name of a kind that's in the placeholders, and neither can be given twice.
+- A kind that has two placeholders is named without quotes, but with the same escapes.
+- The reason in a `bad_pattern` is part of its message, so a kind that it quotes is escaped.
 - A blank alternative is refused, so that a stray `|` can't make a rule optional.
 - A rule that the first one never reaches is ignored, though its names still have to be defined.
   Its quotes are still kinds, so they're refused as `unexpected` and count toward `max_table_size`.

@@ -102,6 +102,10 @@ is a node, but a group or a repetition isn't.
 | `:growing` | Has some of the input, and the next token could go inside it. In raw text, an open token is growing too, and counts as the next until it ends |
 | `:invented` | Has none of the input, and may be gone from the next snapshot |
 
+A refusal or a node prints as one line. A refusal or a `GrammarError` spells each kind as the rules do,
+with `\"`, `\\`, `\n`, `\r` and `\t`. A printed tree has each token's text in single quotes, with `\'`,
+`\\`, `\n`, `\r` and `\t`. The names and texts that calls return, or that errors carry, aren't escaped.
+
 A snapshot or a copy costs a few kilobytes, and about as much as the nodes that aren't final. A
 million tokens of JSON, with a snapshot after each, take about a second. Write a long list with `*`,
 since a rule that ends with itself leaves a growing node for every item. No call recurses, so input

@@ -9,6 +9,7 @@ import ./grammar/bnf { Step }
 import ./grammar/derivations { Derivation, can_complete, completes, is_valid, leads, text_of }
 import ./grammar/errors
 import ./grammar/kinds
+import ./grammar/quoting { quoted_kind }
 import ./parser { Parser }
 import ./snapshot
 import ./text_completer
@@ -37,15 +38,15 @@ pub type Refusal = unknown_kind(Text) | unexpected(Text, List<Text>) | incomplet
 Refusal is Shown {
   fn text(self) -> Text {
     match self {
-      :unknown_kind(kind) => "the grammar has no kind of token called \"{kind}\""
-      :unexpected(kind, expected) => "expected {one_of(expected)}, and not \"{kind}\""
+      :unknown_kind(kind) => "the grammar has no kind of token called {quoted_kind(kind)}"
+      :unexpected(kind, expected) => "expected {one_of(expected)}, and not {quoted_kind(kind)}"
       :incomplete(expected) => "expected {one_of(expected)}, and not the end"
     }
   }
 }
 
 fn one_of(names: [Text]) -> Text {
-  if names.is_empty() { "the end" } else { names.map(name => "\"{name}\"").join(" or ") }
+  if names.is_empty() { "the end" } else { names.map(name => quoted_kind(name)).join(" or ") }
 }
 
 // One text that's arriving. A copy goes its own way, so keep one to undo tokens or to try some.

@@ -3,6 +3,7 @@ part proofs/snapshot
 
 import ./grammar { Grammar }
 import ./grammar/bnf { Symbol, start_rule }
+import ./grammar/quoting { quoted_token }
 import ./tree/entries {
   Entry, Root, are_nodes, is_forest, is_node, is_parse_tree, matches, root_symbols, roots, start_of,
   symbol_of, token_in, tokens_in,
@@ -276,7 +277,7 @@ pub Node is Shown {
       if not out.is_empty() and not out.ends_with("(") { out.add(" ") }
       out.add(mark(node.label()))
       if node.token_text() is some(text) {
-        out.add("'{text}'")
+        out.add(quoted_token(text))
       } else {
         out.add("{node.name()}(")
         pending.push(none)

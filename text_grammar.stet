@@ -2,6 +2,7 @@
 import ./grammar { Grammar, default_max_nodes, default_max_table_size }
 import ./grammar/errors { GrammarError, Problem }
 import ./grammar/kinds { Kind }
+import ./grammar/quoting { quoted_kind }
 import ./text/automaton { Automaton, start }
 import ./text/characters { Code, code_of }
 import ./text/gaps { gap }
@@ -57,10 +58,11 @@ pub fn TextGrammar.new(
 fn read_patterns(grammar: Grammar, patterns: [(Str, Str)], skipped: [Str]) -> Patterns {
   var by_kind = Map<Size, Str>()
   for (name, pattern) in patterns {
-    kind = grammar.kind_number(name)
-      else fail error(:bad_pattern(pattern, "the grammar has no kind of token called \"{name}\""))
+    kind = grammar.kind_number(name) else fail error(
+      :bad_pattern(pattern, "the grammar has no kind of token called {quoted_kind(name)}")
+    )
     if by_kind.has(kind) {
-      fail error(:bad_pattern(pattern, "\"{name}\" already has one"))
+      fail error(:bad_pattern(pattern, "{quoted_kind(name)} already has one"))
     }
 
     by_kind[kind] = pattern

@@ -1,5 +1,6 @@
 // The reasons why a grammar is refused.
 import scan
+import ./quoting { escaped_kind, quoted_kind }
 
 // `written_both_ways` has a kind that the rules write both with quotes and without.
 //
@@ -38,9 +39,10 @@ Problem is Shown {
     match self {
       :syntax(message) => message
       :undefined(name) => "{name} is neither a rule nor a kind of token with a placeholder"
-      :defined_twice(name) => "{name} is defined twice"
-      :written_both_ways(kind) => "the kind \"{kind}\" is written both with quotes and without, "
-        + "so rename it or write it one way"
+      :defined_twice(name) => "{escaped_kind(name)} is defined twice"
+      :written_both_ways(kind) =>
+        "the kind {quoted_kind(kind)} is written both with quotes and without, "
+          + "so rename it or write it one way"
       :table_too_large(limit) =>
         "the rules times the kinds of token are more than {limit}, which is max_table_size"
       :endless(rule) => "{rule} can never end"
@@ -49,13 +51,13 @@ Problem is Shown {
         "{rule} can need more than {limit} nodes at once, which is max_nodes_per_token"
       :left_recursive(rule) => "{rule} can start with itself, so write it with * or + instead"
       :ambiguous_empty(rule) => "{rule} can match nothing in more than one way"
-      :conflict(rule, kind) => "the token \"{kind}\" doesn't decide this choice in {rule}"
+      :conflict(rule, kind) => "the token {quoted_kind(kind)} doesn't decide this choice in {rule}"
       :bad_pattern(pattern, why) => "the pattern `{pattern}` can't be used: {why}"
       :bad_placeholder(kind) =>
-        "the placeholder for \"{kind}\" doesn't read as one token of that kind"
+        "the placeholder for {quoted_kind(kind)} doesn't read as one token of that kind"
       :inseparable(kind, next) => {
-        piece = kind.map(name => "\"{name}\"") else "skipped text"
-        "{piece} can run into \"{next}\", and no skipped text parts them"
+        piece = kind.map(name => quoted_kind(name)) else "skipped text"
+        "{piece} can run into {quoted_kind(next)}, and no skipped text parts them"
       }
     }
   }
