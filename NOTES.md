@@ -27,7 +27,8 @@
     that isn't final in the shorter text. One that fails changes nothing.
 14. A grammar that writes a kind both with quotes and without, or has a POSIX class in a set, is
     refused when I give it.
-15. A refusal or a printed tree is one line, from which I can read back each kind or token's text exactly.
+15. A refusal or a printed tree is one line, from which I can read back each kind or token's text
+    exactly.
 
 ## Other rules
 - A kind that's written both ways is a problem of names, and comes after the others of syntax and

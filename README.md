@@ -213,6 +213,9 @@ however long that piece is, except that a token's text is joined once, when it e
 the open token's text too, which takes about a fifth of a millisecond for each megabyte. An array of a
 million numbers, in chunks of 20 characters with a snapshot after each, takes about a second.
 
+A token also takes a step for each optional part of the rules that it passes over. A megabyte of records
+with 200 optional fields takes a tenth of a second if each has them all, and under a second with just one.
+
 ### Taking characters back
 
 After `take_back(count)`, the input is as if it had only been fed the shorter text. The count is of
@@ -291,7 +294,9 @@ The first three are compared with slow models on random grammars.
   would allow any rule's node that isn't final to be labeled growing.
 - How many bytes a grammar, a snapshot or a copy takes.
 - Which of two equally short completions is given.
-- Which `Refusal` or `GrammarError` is given, and the text of those and of a printed node.
+- Which `Refusal` or `GrammarError` is given, and the text of those and of a printed node, including
+  that each kind or token's text can be read back.
+- That a grammar is refused if it writes a kind both ways.
 
 All the rest about raw text is only tested. The first six of these are compared with a slow model, on
 random grammars, patterns and chunks.
