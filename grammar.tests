@@ -1,9 +1,6 @@
-fn verdict(rules: Str) -> Text {
-  _ = Grammar.new(rules) catch e { return "{e}" }
-  "accepted"
-}
+import ./tests/helpers { doubling, rules_verdict }
 
-test verdict {
+test rules_verdict {
   `list = "[" (list ("," list)*)? "]"` => "accepted"
   `a = ()`                             => "accepted"
   `a = b "x"  b = "x" b`               => "line 1, column 12: b can never end"
@@ -15,13 +12,11 @@ test verdict {
 }
 
 test "a rule that isn't used can't get a grammar refused" {
-  expect verdict(`a = "x"?  b = a "x"  c = c`) == "accepted"
+  expect rules_verdict(`a = "x"?  b = a "x"  c = c`) == "accepted"
 }
 
 test "a rule whose shortest text is too long to count is named" {
-  var rules = ""
-  for i in 0..60 { rules.add("r{i} = r{i + 1} r{i + 1}\n") }
-  expect verdict(rules + `r60 = "x"`)
+  expect rules_verdict(doubling(60, `"x"`))
     == "line 4, column 1: the shortest text for r3 has more tokens than a list can hold"
 }
 
@@ -45,7 +40,7 @@ table Piece | text: Str {
 test "any text is accepted or refused with a position" (pieces: List<Piece>, junk: Text) {
   rules = "a =" + pieces.map(piece => piece.text).join("")
   for text in [rules, rules + junk] {
-    outcome = verdict(text)
+    outcome = rules_verdict(text)
     expect outcome == "accepted" or outcome.starts_with("line ")
   }
 }

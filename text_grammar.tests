@@ -1,12 +1,18 @@
-fn verdict(rules: Str, placeholders: [(Str, Str)], patterns: [(Str, Str)], skipped: [Str]) -> Text {
-  _ = TextGrammar.new(rules, placeholders, patterns, skipped) catch e { return "{e}" }
-  "accepted"
+import ./tests/helpers { verdict }
+
+fn text_verdict(
+  rules: Str,
+  placeholders: [(Str, Str)],
+  patterns: [(Str, Str)],
+  skipped: [Str],
+) -> Text {
+  verdict(() => TextGrammar.new(rules, placeholders, patterns, skipped))
 }
 
 const let_rule = `s = "let" name "=" name`
 
 fn with_name(pattern: Str, placeholder: Str) -> Text {
-  verdict(let_rule, [("name", placeholder)], [("name", pattern)], [`[ \n]+`, `#[^\n]*`])
+  text_verdict(let_rule, [("name", placeholder)], [("name", pattern)], [`[ \n]+`, `#[^\n]*`])
 }
 
 const misread = `the placeholder for "name" doesn't read as one token of that kind`
@@ -23,26 +29,27 @@ test with_name {
 }
 
 test "a kind without a pattern matches just its name" {
-  expect verdict("s = name", [("name", "name")], [], []) == "accepted"
-  expect verdict("s = name", [("name", "x")], [], []) == misread
-  expect verdict("s = ()", [("", "")], [], []).starts_with(`the placeholder for "" doesn't read`)
+  expect text_verdict("s = name", [("name", "name")], [], []) == "accepted"
+  expect text_verdict("s = name", [("name", "x")], [], []) == misread
+  expect text_verdict("s = ()", [("", "")], [], [])
+    .starts_with(`the placeholder for "" doesn't read`)
 }
 
 test "each pattern is for a kind of its own" {
-  expect verdict(`s = "a"`, [], [("a", "[aA]")], []) == "accepted"
-  expect verdict(`s = "a"`, [], [("s", "b")], [])
+  expect text_verdict(`s = "a"`, [], [("a", "[aA]")], []) == "accepted"
+  expect text_verdict(`s = "a"`, [], [("s", "b")], [])
     == "the pattern `b` can't be used: the grammar has no kind of token called \"s\""
-  expect verdict(`s = "a"`, [], [("a", "a"), ("a", "b")], [])
+  expect text_verdict(`s = "a"`, [], [("a", "a"), ("a", "b")], [])
     == "the pattern `b` can't be used: \"a\" already has one"
 }
 
 test "a pattern for skipped text is checked too" {
-  expect verdict(`s = "a"`, [], [], [" *"])
+  expect text_verdict(`s = "a"`, [], [], [" *"])
     == "the pattern ` *` can't be used: it matches empty text"
 }
 
 fn unspaced(rules: Str) -> Text {
-  verdict(rules, [("name", "x")], [("name", "[a-z]+")], [])
+  text_verdict(rules, [("name", "x")], [("name", "[a-z]+")], [])
     .trim_suffix(", and no skipped text parts them")
 }
 
@@ -57,21 +64,22 @@ test unspaced {
 }
 
 test "skipped text has to be parted from a token too" {
-  expect verdict(`s = "a"`, [], [], [" +", `#[^\n]*`])
+  expect text_verdict(`s = "a"`, [], [], [" +", `#[^\n]*`])
     == `skipped text can run into "a", and no skipped text parts them`
 }
 
 test "every text of a kind has to be parted, and not just its placeholder" {
-  expect verdict(`s = n "a"`, [("n", "0")], [("n", "0|1a*")], [])
+  expect text_verdict(`s = n "a"`, [("n", "0")], [("n", "0|1a*")], [])
     .starts_with(`"n" can run into "a"`)
-  expect verdict("s = n n", [("n", "-1")], [("n", "-?1+")], []).starts_with(`"n" can run into "n"`)
+  expect text_verdict("s = n n", [("n", "-1")], [("n", "-?1+")], [])
+    .starts_with(`"n" can run into "n"`)
 }
 
 test "of several clashes, the one with the lowest character is reported" {
   patterns: List<(Str, Str)> = [("p", "p[bc]*"), ("n", "[ac]")]
-  expect verdict(`s = p (n | "b")`, [("p", "p"), ("n", "a")], patterns, [])
+  expect text_verdict(`s = p (n | "b")`, [("p", "p"), ("n", "a")], patterns, [])
     .starts_with(`"p" can run into "b"`)
-  expect verdict(`s = "c" | "b" | "a"`, [], [], ["#[bc]*"])
+  expect text_verdict(`s = "c" | "b" | "a"`, [], [], ["#[bc]*"])
     .starts_with(`skipped text can run into "b"`)
 }
 
@@ -107,6 +115,6 @@ test "a POSIX class is refused" {
   pattern = each("[[:space:]]+", "[^[:alpha:]]+", "[_[:digit:]]+")
   message = "the pattern `{pattern}` can't be used: "
     + `there are no POSIX classes like [:alpha:], so write \[ to match a bracket`
-  expect verdict(`s = "a" "b"`, [], [], [pattern]) == message
+  expect text_verdict(`s = "a" "b"`, [], [], [pattern]) == message
   expect with_name(pattern, "x") == message
 }

@@ -1,13 +1,7 @@
+import ../tests/helpers { doubling }
 import ./notation
 
 fn lengths_of(rules: Str) -> List<Size> { shortest_lengths(notation.read(rules, []).bnf) }
-
-// Rule i matches twice as many tokens as rule i + 1, and the last matches one.
-fn doubling(times: Int) -> Text {
-  var rules = ""
-  for i in 0..times { rules.add("r{i} = r{i + 1} r{i + 1}\n") }
-  rules + "r{times} = \"x\""
-}
 
 test "the shortest alternative is the one with the fewest tokens, not the fewest symbols" {
   expect lengths_of(`a = b | "1" "2"  b = "3" "4" "5"`) == [2, 3]
@@ -24,7 +18,7 @@ test "a rule with no way out is blamed, and not the rules that use it" {
 }
 
 test "a length that no list could hold is refused" {
-  expect lengths_of(doubling(56))[0] == 1 << 56
-  expect lengths_of(doubling(57)) fails Defect { rule: 0, flaw: :too_long }
-  expect lengths_of(doubling(200)) fails Defect { rule: 143, flaw: :too_long }
+  expect lengths_of(doubling(56, `"x"`))[0] == 1 << 56
+  expect lengths_of(doubling(57, `"x"`)) fails Defect { rule: 0, flaw: :too_long }
+  expect lengths_of(doubling(200, `"x"`)) fails Defect { rule: 143, flaw: :too_long }
 }

@@ -1,9 +1,8 @@
+import ../tests/helpers { verdict }
+
 fn meanings(rules: Str) -> List<Meaning> { split(rules).map(word => word.meaning) }
 
-fn complaint(rules: Str) -> Text {
-  _ = split(rules) catch e { return "{e}" }
-  "accepted"
-}
+fn split_verdict(rules: Str) -> Text { verdict(() => split(rules)) }
 
 test "a name before an = is a definition, wherever the lines break" {
   expect meanings("a = b c # d = e\n = f")
@@ -27,7 +26,7 @@ test "a quote can hold any character" {
   expect meanings(`"#=→" "\"\\\n\r\t"`) == [:quoted("#=→"), :quoted("\"\\\n\r\t")]
 }
 
-test complaint {
+test split_verdict {
   "a = b;"         => "line 1, column 6: expected a name, a quote or one of |()?*+"
   "a = é"          => "line 1, column 5: expected a name, a quote or one of |()?*+"
   "a =\n \"b\nc\"" => "line 2, column 2: this quote isn't closed"

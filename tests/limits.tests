@@ -1,36 +1,28 @@
 // A grammar whose trees are too large is refused when it's given, and not halfway through an input.
 import completer { Completer, Grammar, GrammarError }
-
-// r0's tree has 2^times copies of the leaf.
-fn doubling(times: Int, leaf: Str) -> Text {
-  List.filled_by(times, i => "\nr{i} = r{i + 1} r{i + 1}").join("") + "\nr{times} = {leaf}"
-}
-
-fn verdict(rules: Str) -> Text {
-  _ = Grammar.new(rules) catch e { return "{e}" }
-  "accepted"
-}
+import ./helpers { doubling, rules_verdict }
 
 test "a huge tree is refused, wherever it is and whether or not it has tokens" {
-  start = each(`s = "b" | "a" r0`, `s = r0`, `s = "b" | r0 "a"`, `s = ("a" "b" r0)*`)
-  expect verdict(start + doubling(40, "()"))
+  start = each(`s = "b" | "a" r0`, `s = r0`, `s = "b" | r0 "a"`, `s = ("a" "b" r0)*`) + "\n"
+  expect rules_verdict(start + doubling(40, "()"))
     == "line 26, column 1: r24 can need more than 100000 nodes at once, which is max_nodes_per_token"
-  expect verdict(start + doubling(40, `"x"`)).contains("r24 can need more than")
+  expect rules_verdict(start + doubling(40, `"x"`)).contains("r24 can need more than")
 }
 
 test "trees that are each small enough are refused if one token brings them all" {
-  big = doubling(15, "()")
-  expect verdict(`s = "b" | "a" r0` + big) == "accepted"
-  expect verdict(`s = "b" | "a" r0 r0` + big).contains(": s can need more than")
-  expect verdict(`s = "b" | t r0  t = "c" | "a" r0` + big).contains(": s can need more than")
-  expect verdict(`s = "b" | "d"? t r0  t = "c" | "a" r0` + big).contains(": s can need more than")
+  big = "\n" + doubling(15, "()")
+  expect rules_verdict(`s = "b" | "a" r0` + big) == "accepted"
+  expect rules_verdict(`s = "b" | "a" r0 r0` + big).contains(": s can need more than")
+  expect rules_verdict(`s = "b" | t r0  t = "c" | "a" r0` + big).contains(": s can need more than")
+  expect rules_verdict(`s = "b" | "d"? t r0  t = "c" | "a" r0` + big)
+    .contains(": s can need more than")
 
   // Here it takes a second token to bring the second tree.
-  expect verdict(`s = "b" | "d" t r0  t = "c" | "a" r0` + big) == "accepted"
+  expect rules_verdict(`s = "b" | "d" t r0  t = "c" | "a" r0` + big) == "accepted"
 }
 
 test "the limit is exact, and a caller can raise it" {
-  rules = `s = "b" | "a" r0` + doubling(16, "()")
+  rules = `s = "b" | "a" r0` + "\n" + doubling(16, "()")
   needed = (1 << 17) + 1
   expect Grammar.new(rules, max_nodes_per_token: needed - 1) fails GrammarError {
     problem: :too_large("s", 131_072),
@@ -43,8 +35,8 @@ test "the limit is exact, and a caller can raise it" {
 }
 
 test "the default limit is 100,000 nodes" {
-  expect verdict("s ={" e".repeat(99_999)}  e = ()") == "accepted"
-  expect verdict("s ={" e".repeat(100_000)}  e = ()").contains(": s can need more than")
+  expect rules_verdict("s ={" e".repeat(99_999)}  e = ()") == "accepted"
+  expect rules_verdict("s ={" e".repeat(100_000)}  e = ()").contains(": s can need more than")
 }
 
 fn least_limit(rules: Str) -> Int? {
@@ -77,6 +69,6 @@ test "the limit on the tables is exact, and leaves out rules that aren't used" {
 }
 
 test "the default limit on the tables is 50 million entries" {
-  expect verdict("s =" + List.filled_by(7071, i => " \"k{i}\"?").join(""))
+  expect rules_verdict("s =" + List.filled_by(7071, i => " \"k{i}\"?").join(""))
     == "line 1, column 1: the rules times the kinds of token are more than 50000000, which is max_table_size"
 }

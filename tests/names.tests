@@ -1,6 +1,7 @@
 // A kind of token is written either with quotes or without them, and never both ways.
 import completer { Completer, Grammar, GrammarError, TextGrammar }
 import random
+import ./helpers { verdict }
 import ./languages { fed }
 
 fn field_rules(kind: Str) -> Text {
@@ -14,11 +15,6 @@ fn fields(kind: Str) -> TextGrammar {
 
 fn with_names(rules: Str) -> TextGrammar {
   TextGrammar.new(rules, [("name", "x")], [("name", "[a-z]+")], [" +"])
-}
-
-fn verdict<T>(build: fn() -> T fails GrammarError) -> Text {
-  _ = build() catch e { return "{e}" }
-  "accepted"
 }
 
 test "a keyword can't share the name of a kind that's written without quotes" {

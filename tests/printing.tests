@@ -1,17 +1,13 @@
 // A message or a printed tree is one line, from which each kind or token's text can be read back.
 import completer { Completer, Grammar, TextCompleter, TextGrammar }
 import scan
-
-fn failure<T, E: Shown>(attempt: fn() -> T fails E) -> Text {
-  _ = attempt() catch e { return "{e}" }
-  "accepted"
-}
+import ./helpers { verdict }
 
 test "line feeds and quotes are escaped in what's printed, and nowhere else" {
   var input = Completer.new(Grammar.new(`s = a ("," a)* "\n" "\""`, [("a", "A")]))
   input.push("a", "it's")
-  expect failure(() => input.push("a", "a")) == `expected "," or "\n", and not "a"`
-  expect failure(() => input.push(`"`, `"`)) == `expected "," or "\n", and not "\""`
+  expect verdict(() => input.push("a", "a")) == `expected "," or "\n", and not "a"`
+  expect verdict(() => input.push(`"`, `"`)) == `expected "," or "\n", and not "\""`
 
   now = input.snapshot()
   expect "{now.root()}" == `~s('it\'s' +'\n' +'"')`
@@ -19,7 +15,7 @@ test "line feeds and quotes are escaped in what's printed, and nowhere else" {
 }
 
 test "a conflict over a line feed is reported on one line" {
-  expect failure(() => Grammar.new(`s = "\n"? "\n"`))
+  expect verdict(() => Grammar.new(`s = "\n"? "\n"`))
     == `line 1, column 5: the token "\n" doesn't decide this choice in s`
 }
 
@@ -68,7 +64,7 @@ fn unescaped(escape: Char?, quote: Char) -> Char {
 }
 
 fn kinds_in<T, E: Shown>(attempt: fn() -> T fails E) -> List<Text> {
-  read_back(failure(() => attempt()), '"')
+  read_back(verdict(() => attempt()), '"')
 }
 
 test "each kind can be read back from every message that quotes it" (
@@ -95,7 +91,7 @@ test "each kind can be read back from every message that quotes it" (
   expect kinds_in(() => TextGrammar.new(rule, [], [(kind, "x"), (kind, "y")])) == [kind]
   expect kinds_in(() => TextGrammar.new(rule, [(kind, "x")])) == [kind]
   expect kinds_in(() => TextGrammar.new(rule + "+", [(kind, "x")], [(kind, "x+")])) == [kind, kind]
-  expect failure(() => Grammar.new(rule, [(kind, "x"), (kind, "y")]))
+  expect verdict(() => Grammar.new(rule, [(kind, "x"), (kind, "y")]))
     == "in the placeholders: {spelling} is defined twice"
 }
 

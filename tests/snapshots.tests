@@ -1,19 +1,9 @@
 // Checks every snapshot of a random input against the grammar, and against the snapshots after it.
-import completer { Completer, Label, Node, Snapshot }
+import completer { Completer, Node }
 import random
+import ./helpers { Facts, facts }
 import ./model { Pattern, fewest_to_add, kinds }
 import ./samples { random_sample }
-
-// All that a caller can see of a node, apart from its descendants, which are checked by their ids.
-data Facts { name: Text, text: Text?, label: Label, children: List<Size> }
-
-fn facts(snapshot: Snapshot) -> List<Facts> {
-  List.filled_by(snapshot.node_count(), id => {
-    node = snapshot.node(id) else panic("the ids have no gaps")
-    children = node.children().map(child => child.id)
-    Facts { name: node.name(), text: node.token_text(), label: node.label(), children }
-  })
-}
 
 // Rewrites a pattern to match the names of a node's children.
 fn over_names(pattern: Pattern) -> Pattern {

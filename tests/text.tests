@@ -1,6 +1,7 @@
 // Compares raw text with its model, on random grammars, patterns and chunks.
-import completer { GrammarError, Label, Snapshot, Span, TextCompleter, TextGrammar }
+import completer { GrammarError, Span, TextCompleter, TextGrammar }
 import random
+import ./helpers { Facts, facts }
 import ./languages { fed, spaces }
 import ./model { Pattern, kinds, notation }
 import ./samples { random_sample }
@@ -88,31 +89,6 @@ fn built(language: Language, given: Leftovers, blanks: Leftovers) -> TextGrammar
     patterns.map(((kind, pattern)) => (kind[..], pattern[..])),
     blank_patterns.map(pattern => pattern[..]),
   )
-}
-
-// All that a caller can see of a node, apart from its descendants, which are checked by their ids.
-data Facts {
-  name: Text,
-  text: Text?,
-  typed: Size?,
-  label: Label,
-  span: Span?,
-  children: List<Size>,
-}
-
-fn facts(snapshot: Snapshot) -> List<Facts> {
-  List.filled_by(snapshot.node_count(), id => {
-    node = snapshot.node(id) else panic("the ids have no gaps")
-    children = node.children().map(child => child.id)
-    Facts {
-      name: node.name(),
-      text: node.token_text(),
-      typed: node.typed_size(),
-      label: node.label(),
-      span: node.span(),
-      children,
-    }
-  })
 }
 
 fn answers(input: TextCompleter) -> (List<Facts>, Text, List<Text>) {
