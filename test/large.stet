@@ -1,5 +1,6 @@
 // Runs large inputs and grammars through the built package, and prints how long each took.
 import completer { Completer, Grammar }
+import ./helpers { confirm, timed }
 
 const token_count = 1_000_000
 
@@ -12,10 +13,6 @@ fn json() -> Grammar {
     `
 
   Grammar.new(rules, [("string", `""`)])
-}
-
-fn confirm(holds: Bool, what: Str) {
-  if not holds { panic("wrong: {what}") }
 }
 
 // Like a real preview, this holds on to each snapshot while the next token arrives.
@@ -74,12 +71,6 @@ fn grow_at_the_limit() {
   var completer = Completer.new(Grammar.new(`s = ("a"` + " e".repeat(empty_count) + ")*  e = ()"))
   for _ in 0..20 { completer.push("a", "a") }
   confirm(completer.snapshot().final_count() == 20 * (empty_count + 1), "each e is final")
-}
-
-fn timed<E>(title: Str, run: fn() fails E) fails E {
-  started = Clock.monotonic()
-  run()
-  Console.print("{title}: {Clock.monotonic() - started}")
 }
 
 fn main() {

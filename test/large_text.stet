@@ -1,5 +1,6 @@
 // Runs large raw texts and patterns through the built package, and prints how long each took.
 import completer { TextCompleter, TextGrammar }
+import ./helpers { confirm, timed }
 
 const count = 1_000_000
 
@@ -18,10 +19,6 @@ fn json() -> TextCompleter {
   TextCompleter.new(TextGrammar.new(rules, [("string", `""`), ("number", "0")], patterns, [
     `[ \n]+`,
   ]))
-}
-
-fn confirm(holds: Bool, what: Str) {
-  if not holds { panic("wrong: {what}") }
 }
 
 fn type_a_long_string() {
@@ -116,12 +113,6 @@ fn build_past_the_limit() {
   }
 
   panic("2^40 states are refused")
-}
-
-fn timed<E>(title: Str, run: fn() fails E) fails E {
-  started = Clock.monotonic()
-  run()
-  Console.print("{title}: {Clock.monotonic() - started}")
 }
 
 fn main() {

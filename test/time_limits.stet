@@ -3,25 +3,17 @@
 import completer { Span, TextCompleter, TextGrammar }
 import random
 import tasks
-
-fn confirm(holds: Bool, what: Str) {
-  if not holds { panic("wrong: {what}") }
-}
+import ./helpers { confirm, timed }
 
 type Tally { stopped_count: Size = 0 }
 
 fn Tally.limit<E: Copy>(edit self, title: Str, cpu: Duration, run: fn() fails E) fails E {
-  started = Clock.monotonic()
-  tasks.isolated(
-    limits: tasks.Limits { cpu: :total(cpu) },
-    () => run(),
-  ) catch tasks.StopReport(report) {
+  timed(title, () => {
+    tasks.isolated(limits: tasks.Limits { cpu: :total(cpu) }, () => run())
+  }) catch tasks.StopReport(report) {
     Console.print("{title}: STOPPED: {report}")
     @stopped_count += 1
-    return
   }
-
-  Console.print("{title}: {Clock.monotonic() - started}")
 }
 
 fn fed(grammar: TextGrammar, text: Str) -> TextCompleter {
