@@ -1,94 +1,26 @@
 // Compares raw text with its model, on random grammars, patterns and chunks.
-import completer { GrammarError, Span, TextCompleter, TextGrammar }
+import completer { Span, TextCompleter, TextGrammar }
 import random
 import ./helpers { Facts, facts }
 import ./languages { fed, spaces }
-import ./model { Pattern, kinds, notation }
+import ./model { kinds }
 import ./samples { random_sample }
-import ./text_model {
-  Language, Leftovers, Piece, alphabet, can_be_empty, extensions, skipped, winner,
-}
-
-// Tokens and skipped text share a few characters, so that they often overlap.
-const token_characters: List<Text> = ["a", "a", "a", "b", "b", "b", "é", "é", " "]
-const skipped_characters: List<Text> = [" ", " ", "\n", "\n", "\n", "a", "é"]
-
-fn random_pattern(edit rng: random.Rng, characters: [Text], depth: Int) -> Pattern {
-  if depth == 0 { return :token(characters[rng.below(characters.size)]) }
-
-  parts = List.filled_by(2, _ => random_pattern(edit rng, characters, depth - 1))
-  match rng.below(9) {
-    0..=3 => :sequence(parts)
-    4 => :choice(parts)
-    5 => :optional(parts[0])
-    6 => :star(parts[0])
-    7 => :plus(parts[0])
-    else => parts[0]
-  }
-}
-
-fn nonempty_pattern(edit rng: random.Rng, characters: [Text]) -> Pattern {
-  loop {
-    pattern = random_pattern(edit rng, characters, 1 + rng.below(3))
-    if not can_be_empty(pattern) { return pattern }
-  }
-}
-
-fn written(pattern: Pattern) -> Text {
-  match pattern {
-    :token(c) => c
-    :rule(_) => panic("a pattern for text has no rules")
-    :sequence(parts) => parts.map(part => written(part)).join("")
-    :choice([:token(a), :token(b)]) => "[{a}{b}]"
-    :choice(parts) => "({parts.map(part => written(part)).join("|")})"
-    :optional(part) => "{item(part)}?"
-    :star(part) => "{item(part)}*"
-    :plus(part) => "{item(part)}+"
-  }
-}
-
-fn item(pattern: Pattern) -> Text {
-  if pattern is :token(_) | :choice(_) { written(pattern) } else { "({written(pattern)})" }
-}
+import ./text_model { Language, Piece, extensions, skipped, winner }
+import ./text_samples { random_chunk, random_text_sample }
 
 // Returns a grammar that's accepted, and checks the verdict on each one that it tries.
-fn random_language(edit rng: random.Rng) -> (Language, TextGrammar) {
+fn accepted_language(edit rng: random.Rng) -> (Language, TextGrammar) {
   rules = random_sample(edit rng).rules
   loop {
-    names = kinds.reversed().filter(_ => rng.below(3) > 0)
-    given = names.map(name => (name, nonempty_pattern(edit rng, token_characters)))
-    plain = kinds.filter(name => not names.has(name)).map(name => (name, Pattern.token(name)))
-    blanks = List.filled_by(
-      rng.below(3),
-      _ => (Text(skipped), nonempty_pattern(edit rng, skipped_characters)),
-    )
-    var language = Language { rules, patterns: plain + given + blanks }
-    for (text, left) in extensions(language.patterns) {
-      if winner(left) is some(kind) and kind != skipped { language.placeholders[kind] = text }
-    }
-
-    if language.placeholders.size < kinds.size { continue }
-
-    grammar = built(language, given, blanks) catch e {
-      expect e.problem is :inseparable(_, _) and not language.can_always_part()
+    sample = random_text_sample(edit rng, rules)
+    grammar = sample.built() catch e {
+      expect e.problem is :inseparable(_, _) and not sample.language.can_always_part()
       continue
     }
 
-    expect language.can_always_part()
-    return (language, grammar)
+    expect sample.language.can_always_part()
+    return (sample.language, grammar)
   }
-}
-
-fn built(language: Language, given: Leftovers, blanks: Leftovers) -> TextGrammar
-    fails GrammarError {
-  patterns = given.map(((kind, pattern)) => (kind, written(pattern)))
-  blank_patterns = blanks.map(((_, pattern)) => written(pattern))
-  TextGrammar.new(
-    notation(language.rules),
-    kinds.map(kind => (kind[..], language.placeholders[kind][..])),
-    patterns.map(((kind, pattern)) => (kind[..], pattern[..])),
-    blank_patterns.map(pattern => pattern[..]),
-  )
 }
 
 fn answers(input: TextCompleter) -> (List<Facts>, Text, List<Text>) {
@@ -174,14 +106,10 @@ fn refused_at(edit input: TextCompleter, chunk: Str) -> Int? {
   none
 }
 
-fn random_chunk(edit rng: random.Rng) -> Text {
-  List.filled_by(1 + rng.below(5) / 3, _ => alphabet[rng.below(alphabet.size)]).join("")
-}
-
 test "raw text is read, refused and completed as the model says" (seed: u64) {
   set_time_limit(120s)
   var rng = random.new(seed)
-  (language, grammar) = random_language(edit rng)
+  (language, grammar) = accepted_language(edit rng)
   var input = TextCompleter.new(grammar), text = "", is_new = true
   for _ in 0..60 {
     before = answers(input)
@@ -241,7 +169,7 @@ fn check_take_backs(
 test "characters are taken back as the model says, and the input goes on from there" (seed: u64) {
   set_time_limit(120s)
   var rng = random.new(seed)
-  (language, grammar) = random_language(edit rng)
+  (language, grammar) = accepted_language(edit rng)
   var input = TextCompleter.new(grammar), text = ""
   for _ in 0..8 {
     for _ in 0..8 {
