@@ -83,6 +83,33 @@ test "of several clashes, the one with the lowest character is reported" {
     .starts_with(`skipped text can run into "b"`)
 }
 
+test "of several kinds that start alike, the shortest is reported, and then the lowest" {
+  rules = each(`s = name ("abc" | "ax")`, `s = name ("ax" | "abc")`)
+  expect text_verdict(rules, [("name", "x")], [("name", "[a-z]+")], [])
+    == `"name" can run into "ax", and no skipped text parts them`
+  expect unspaced(`s = name ("ax" | "ab")`) == `"name" can run into "ab"`
+}
+
+test "of several pieces that run into a token, the shortest is reported, and then the lowest" {
+  expect unspaced(`s = ("abc" | "ax") "z"`) == `"ax" can run into "z"`
+  expect unspaced(`s = ("ax" | "ab") "z"`) == `"ab" can run into "z"`
+}
+
+fn first_problem(rules: Str, pattern: Str, placeholder: Str) -> Text {
+  text_verdict(rules, [("name", placeholder)], [("name", pattern)], [])
+}
+
+test first_problem {
+  "s = name name other", "[a-z", "7" => "line 1, column 15: other is neither a rule nor a kind of token with a placeholder"
+  "s = name name", "[a-z", "7"       => "the pattern `[a-z` can't be used: a [ has no ]"
+  "s = name name", "[a-z]+", "7"     => misread
+  "s = name name", "[a-z]+", "x"     => `"name" can run into "name", and no skipped text parts them`
+}
+
+test "an error shows a pattern as it was given" {
+  expect with_name("[a\n", "x") == "the pattern `[a\n` can't be used: a [ has no ]"
+}
+
 fn least_table_size(rules: Str, pattern: Str) -> Int {
   1000.partition_point(limit => {
     _ = TextGrammar.new(rules, [], [("a", pattern)], max_table_size: limit) catch _ { return true }

@@ -19,14 +19,11 @@ pub fn json() -> TextGrammar {
   )
 }
 
-pub fn bindings() -> TextGrammar {
-  TextGrammar.new(
-    `s = "let" name "=" name`,
-    [("name", "x")],
-    [("name", "[a-z]+")],
-    [spaces, `#[^\n]*`],
-  )
+pub fn with_names(rules: Str, skipped: [Str] = []) -> TextGrammar {
+  TextGrammar.new(rules, [("name", "x")], [("name", "[a-z]+")], skipped)
 }
+
+pub fn bindings() -> TextGrammar { with_names(`s = "let" name "=" name`, [spaces, `#[^\n]*`]) }
 
 pub fn angles() -> TextGrammar {
   TextGrammar.new(`s = "<" "<" "a" | "<<<"`, skipped: [spaces])

@@ -2,7 +2,7 @@
 import completer { Completer, Grammar, GrammarError, TextGrammar }
 import random
 import ./helpers { verdict }
-import ./languages { fed }
+import ./languages { fed, with_names }
 
 fn field_rules(kind: Str) -> Text {
   "field = type name \"=\" {kind}\ntype = \"string\" | \"bytes\""
@@ -11,10 +11,6 @@ fn field_rules(kind: Str) -> Text {
 fn fields(kind: Str) -> TextGrammar {
   patterns: List<(Str, Str)> = [("name", "[a-z]+"), (kind, `"[^"]*"`)]
   TextGrammar.new(field_rules(kind), [("name", "x"), (kind, `""`)], patterns, [" +"])
-}
-
-fn with_names(rules: Str) -> TextGrammar {
-  TextGrammar.new(rules, [("name", "x")], [("name", "[a-z]+")], [" +"])
 }
 
 test "a keyword can't share the name of a kind that's written without quotes" {
@@ -32,12 +28,12 @@ test "once the kind is renamed, the keyword is its own kind" {
 }
 
 test "a rule may share a keyword's name, and a kind with a pattern may always be quoted" {
-  expect fed(with_names(`select = "select" name`), "sel").ending() == "ect x"
-  expect fed(with_names(`s = "name" "=" "name"`), "a=b").is_complete()
+  expect fed(with_names(`select = "select" name`, [" +"]), "sel").ending() == "ect x"
+  expect fed(with_names(`s = "name" "=" "name"`, [" +"]), "a=b").is_complete()
 }
 
 test "a quote counts even in a rule that's never reached" {
-  expect verdict(() => with_names("s = name\nold = \"name\""))
+  expect verdict(() => with_names("s = name\nold = \"name\"", [" +"]))
     .starts_with(`line 2, column 7: the kind "name"`)
 }
 
