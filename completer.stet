@@ -4,6 +4,7 @@ pub module
 
 must only panic explicitly
 
+import ./counts { add_counts }
 import ./grammar
 import ./grammar/bnf { Step }
 import ./grammar/derivations { Derivation, can_complete, completes, is_valid, leads, text_of }
@@ -14,7 +15,7 @@ import ./parser { Parser }
 import ./snapshot
 import ./text_completer
 import ./text_grammar
-import ./tree/builder { Builder, add_counts }
+import ./tree/builder { Builder }
 import ./tree/entries { Entry, spelled, tokens_in }
 import ./tree/shared_list { SharedList }
 import ./tree/spans
@@ -78,9 +79,10 @@ pub fn Completer.new(grammar: Grammar) -> Completer {
   claim identical(result.grammar, grammar)
   claim result.typed == [] and result.input() == [] and not result.is_finished
 
-  var reader = Parser.new(grammar.tables), tree = Builder.new(), finals = SharedList<Entry>.new()
-  finals.append(tree.follow(grammar, reader.skip_empty_rules()))
-  Completer { grammar, parser: reader, builder: tree, finals }
+  var parser = Parser.new(grammar.tables), builder = Builder.new()
+  var finals = SharedList<Entry>.new()
+  finals.append(builder.follow(grammar, parser.skip_empty_rules()))
+  Completer { grammar, parser, builder, finals }
 }
 
 // Adds the next token. If no valid text could have it next, this fails and changes nothing.
@@ -118,12 +120,12 @@ pub fn Completer.finish(edit self) fails Refusal {
   claim if succeeds { @is_finished } else { identical(self, old self) }
 
   if not @is_complete() { fail :incomplete(@expected()) }
-  @finals.append(@builder.follow(@grammar, @ending()))
+  @finals.append(@builder.follow(@grammar, @missing_steps()))
   @is_finished = true
 }
 
 // Returns the steps that the tree still lacks.
-fn Completer.ending(self) -> List<Step> {
+fn Completer.missing_steps(self) -> List<Step> {
   claim leads(@grammar.tables.bnf, @builder.pending, result, [])
 
   if @is_finished { [] } else { @parser.shortest_ending() }
@@ -199,7 +201,7 @@ pub fn Completer.snapshot(self) -> Snapshot {
   claim result.node_count() <= (@typed.size + 1) * @grammar.tables.max_nodes
 
   var trial = copy @builder
-  others = trial.follow(@grammar, @ending())
+  others = trial.follow(@grammar, @missing_steps())
   snapshot.assemble(@grammar, @finals, others)
 }
 

@@ -1,8 +1,8 @@
 // Takes raw text, in chunks that may stop inside a token, and passes its tokens on to a Completer.
 import ./completer { Completer, Refusal, Snapshot, Token }
+import ./counts { add_counts }
 import ./text/reader { Lexeme, Reader, Rest }
 import ./text_grammar { TextGrammar }
-import ./tree/builder { add_counts }
 import ./tree/shared_list { SharedList }
 import ./tree/spans { Span, Spans }
 

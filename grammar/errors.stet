@@ -2,29 +2,23 @@
 import scan
 import ./quoting { escaped_kind, quoted_kind }
 
-// `written_both_ways` has a kind that the rules write both with quotes and without.
-//
-// Each case from `endless` to `conflict` holds the name of a rule. A conflict also has a kind of
-// token, and `too_large` and `table_too_large` have the limit.
-//
-// The last three are only for text. `bad_pattern` has the pattern and what's wrong with it, and
-// `bad_placeholder` has the kind. `inseparable` has a kind, or none for skipped text, and the kind
-// that it would run into.
+// Each case's comment says what it holds. Only a TextGrammar is refused with `bad_pattern`,
+// `bad_placeholder` or `inseparable`.
 pub type Problem =
-  | syntax(Text)
-  | undefined(Text)
-  | defined_twice(Text)
-  | written_both_ways(Text)
-  | table_too_large(Size)
-  | endless(Text)
-  | too_long(Text)
-  | too_large(Text, Size)
-  | left_recursive(Text)
-  | ambiguous_empty(Text)
-  | conflict(Text, Text)
-  | bad_pattern(Text, Text)
-  | bad_placeholder(Text)
-  | inseparable(Text?, Text)
+  | syntax(Text)              // What's wrong with the notation.
+  | undefined(Text)           // The name.
+  | defined_twice(Text)       // The name of the rule or the kind.
+  | written_both_ways(Text)   // The kind that's written both with quotes and without.
+  | table_too_large(Size)     // The limit.
+  | endless(Text)             // The rule's name.
+  | too_long(Text)            // The rule's name.
+  | too_large(Text, Size)     // The rule's name, and the limit.
+  | left_recursive(Text)      // The rule's name.
+  | ambiguous_empty(Text)     // The rule's name.
+  | conflict(Text, Text)      // The rule's name, and the kind that doesn't decide its choice.
+  | bad_pattern(Text, Text)   // The pattern, and what's wrong with it.
+  | bad_placeholder(Text)     // The kind.
+  | inseparable(Text?, Text)  // A kind, or none for skipped text, and the kind that it runs into.
 
 // The position is in the text of the rules. It's none if the problem is in the placeholders or the
 // patterns.

@@ -1,7 +1,7 @@
 // Matches all of a grammar's patterns at once, a character at a time. A state stands for all that
 // matters about a piece's text so far, and a match can be reached from each of them.
 import graph { Graph }
-import ../tree/builder { add_counts }
+import ../counts { add_counts }
 import ./characters { Code, Run, char_of, code_of }
 import ./kind_sets { KindSet }
 import ./patterns { Outcome, Patterns }

@@ -1,6 +1,6 @@
 // Splits text into pieces as it arrives, and stops at the first character that no valid text has.
+import ../counts { add_counts }
 import ../text_grammar { TextGrammar }
-import ../tree/builder { add_counts }
 import ../tree/spans { Span }
 import ./automaton { start }
 import ./characters { code_of }

@@ -1,9 +1,9 @@
 // Follows kinds of token as the parser does, but only to say what may come next. Its versions share
 // their stack, so trying some tokens and giving them up costs the same however deep the input is.
+import ../counts { add_counts }
 import ../grammar/bnf { Alternative, Symbol, start_rule }
 import ../grammar/lookahead { Guide }
 import ../grammar/tables { Tables }
-import ../tree/builder { add_counts }
 import ./kind_sets { KindSet }
 
 // What the rest of the text has to match. Rules that are always empty are left out, since any

@@ -2,6 +2,7 @@
 // descendants, so nothing that has been put out ever has to change.
 part proofs/builder
 
+import ../counts { add_counts }
 import ../grammar { Grammar }
 import ../grammar/bnf { Step, Symbol, has_alternative, start_rule }
 import ../grammar/derivations { after_all, leads, text_of }
@@ -131,9 +132,4 @@ fn Builder.put_out(edit self, grammar: Grammar, take entry: Entry, edit ended: L
   @entries = proof_only(@entries + [entry])
   @entry_count = add_counts(@entry_count, 1)
   ended.push(entry)
-}
-
-// Each count is of things that are in memory, which runs out long before this can panic.
-pub fn add_counts(a: Size, b: Size) -> Size {
-  Size.of(a + b) else panic("no memory holds 2^56 nodes")
 }
