@@ -1,9 +1,6 @@
 // Finds the skipped text that keeps a piece from running into the next token.
-import ./automaton { Automaton, Move, start }
+import ./automaton { Automaton, Move, State, start }
 import ./characters { Code, char_of, code_count, code_of }
-
-// Some of a gap: its last character, with the state after that, and the attempt that it extends.
-type Attempt { last: Move, earlier: Size? }
 
 // Returns what has to go between a piece that's a whole match, in this state, and a token that
 // starts with `next`. That's nothing if it can be, or else a space, or else the shortest skipped
@@ -16,18 +13,23 @@ pub fn gap(machine: Automaton, state: Size, next: Code) -> Text? {
     return " "
   }
 
-  find_gap(machine, state, end => machine.step(end, next) is none)
+  var search = Search.new(machine, state)
+  while search.next_end(machine) is some(end) {
+    if machine.step(end, next) is none { return search.last_gap() }
+  }
+
+  none
 }
 
 // Returns those of these first characters that no gap parts a piece from. It takes just one search.
 pub fn never_parted(machine: Automaton, state: Size, take firsts: List<Move>) -> List<Move> {
-  _ = remove_untaken(machine, state, edit firsts)
+  keep_taken(machine.state(state), edit firsts)
   if firsts.is_empty() { return firsts }
 
-  _ = find_gap(machine, state, end => {
-    _ = remove_untaken(machine, end, edit firsts)
-    firsts.is_empty()
-  })
+  var search = Search.new(machine, state)
+  while not firsts.is_empty() and search.next_end(machine) is some(end) {
+    keep_taken(machine.state(end), edit firsts)
+  }
 
   firsts
 }
@@ -38,43 +40,64 @@ fn after_space(machine: Automaton, state: Size) -> Size? {
   if is_skipped(machine, state) { longer } else { none }
 }
 
-// Returns the shortest skipped text, and then the lowest, that can follow a piece and that ends in
-// a state that serves. It reaches each state once, and starts a piece with each character once.
-fn find_gap(machine: Automaton, piece: Size, serves: fn(Size) -> Bool) -> Text? {
-  var attempts = List<Attempt>(), seen = Set<Size>(), unopened = copy machine.skipped_firsts
-  var state = piece, earlier: Size? = none
+// Goes through the skipped texts that can follow a piece, the shortest first and then the lowest.
+// It reaches each state once, and starts a piece with each character once.
+type Search {
+  // The attempts that have reached a new state. They're also a queue, in which the first
+  // `extended_count` have had their turn.
+  reached: List<Attempt> = [],
+  extended_count: Size = 0,
+  seen: Set<Size> = Set(),
+
+  // The attempt whose turn it is, or none for the piece itself, and the moves that are still to be
+  // tried after it, with the lowest last.
+  source: Size? = none,
+  untried: List<Move> = [],
+
+  // The characters that can start skipped text, and haven't yet.
+  unopened: List<Move>,
+}
+
+// Some of a gap: its last character, with the state after that, and the position in `reached` of
+// the attempt that it extends.
+type Attempt { last: Move, earlier: Size? }
+
+fn Search.new(machine: Automaton, piece: Size) -> Search {
+  var search = Search { unopened: machine.skipped_firsts }
+  state = machine.state(piece)
+
+  // A gap may carry on a skipped piece, but it has to leave a token as it is.
+  if state.outcome == :skipped { search.add_extensions(state) }
+  search.add_openings(state)
+  search.sort_untried()
+  search
+}
+
+// Finds the next gap, and returns the state that it ends in.
+fn Search.next_end(edit self, machine: Automaton) -> Size? {
   loop {
-    is_token = earlier is none and not is_skipped(machine, state)
-    var moves = List<Move>()
-    if is_token or is_skipped(machine, state) {
-      moves = remove_untaken(machine, state, edit unopened)
+    while @untried.pop() is some(move) {
+      if not machine.can_be_skipped(move.target) or not @seen.add(move.target) { continue }
+
+      @reached.push(Attempt { last: move, earlier: @source })
+      if is_skipped(machine, move.target) { return move.target }
     }
 
-    if not is_token {
-      for edge in machine.state(state).edges {
-        moves.push(Move { code: edge.run.first, target: edge.target })
-      }
-    }
-
-    moves.sort_by(move => move.code)
-    for move in moves {
-      if not machine.can_be_skipped(move.target) or not seen.add(move.target) { continue }
-
-      attempts.push(Attempt { last: move, earlier })
-      if is_skipped(machine, move.target) and serves(move.target) { return last_text(attempts) }
-    }
-
-    next = if earlier is some(at) { at + 1 } else { 0 }
-    state = (try attempts.get(next)).last.target
-    earlier = next
+    state = machine.state((try @reached.get(@extended_count)).last.target)
+    @source = @extended_count
+    @extended_count += 1
+    @add_extensions(state)
+    if state.outcome == :skipped { @add_openings(state) }
+    @sort_untried()
   }
 }
 
-fn last_text(attempts: [Attempt]) -> Text {
-  var codes = List<Code>(), next = attempts.last()
+// Returns the text of the gap that was found last.
+fn Search.last_gap(self) -> Text {
+  var codes = List<Code>(), next = @reached.last()
   while next is some(attempt) {
     codes.push(attempt.last.code)
-    next = attempts.get(attempt.earlier else break)
+    next = @reached.get(attempt.earlier else break)
   }
 
   var text = ""
@@ -82,23 +105,53 @@ fn last_text(attempts: [Attempt]) -> Text {
   text
 }
 
-// Removes and returns the moves whose characters a piece in this state wouldn't take. They're in
-// order, so it goes through them a run at a time.
-fn remove_untaken(machine: Automaton, state: Size, edit moves: List<Move>) -> List<Move> {
-  edges = machine.state(state).edges
-  var removed = List<Move>(), at = 0
+// Adds the ways to carry on a piece in this state, with the lowest character of each.
+fn Search.add_extensions(edit self, state: State) {
+  for edge in state.edges {
+    @untried.push(Move { code: edge.run.first, target: edge.target })
+  }
+}
+
+// Adds the unopened characters that would end a piece in this state, and start another.
+fn Search.add_openings(edit self, state: State) {
+  var at = 0
+  while next_untaken(state, @unopened, at) is some((first, end)) {
+    @untried.extend(@unopened[first..end])
+    @unopened.remove_range(first, end)
+    at = first
+  }
+}
+
+fn Search.sort_untried(edit self) {
+  @untried.sort_by(move => move.code)
+  @untried.reverse()
+}
+
+// Keeps just the moves whose characters a piece in this state would take.
+fn keep_taken(state: State, edit moves: List<Move>) {
+  var at = 0
+  while next_untaken(state, moves, at) is some((first, end)) {
+    moves.remove_range(first, end)
+    at = first
+  }
+}
+
+// Returns the bounds of the next stretch of moves whose characters a piece in this state wouldn't
+// take. The moves are in order, so it passes the others a run at a time.
+fn next_untaken(state: State, moves: [Move], take at: Size) -> (Size, Size)? {
+  claim if result is some((first, end)) { first <= end <= moves.size }
+
   while moves.get(at)?.code is some(code) {
-    ahead = edges.get(edges.partition_point(edge => edge.run.end <= code))?.run
+    ahead = state.edges.get(state.edges.partition_point(edge => edge.run.end <= code))?.run
     if ahead is some(taken) and taken.first <= code {
       at = moves.partition_point(move => move.code < taken.end)
     } else {
-      end = moves.partition_point(move => move.code < (ahead?.first else code_count))
-      removed.extend(moves.slice(at, end) else panic("the moves are in order"))
-      moves.remove_range(at, end)
+      count = moves[at..].partition_point(move => move.code < (ahead?.first else code_count))
+      return (at, at + count)
     }
   }
 
-  removed
+  none
 }
 
 fn is_skipped(machine: Automaton, state: Size) -> Bool { machine.state(state).outcome == :skipped }
