@@ -6,7 +6,9 @@ import ./characters { Code, Run, char_of, code_of }
 import ./kind_sets { KindSet }
 import ./patterns { Outcome, Patterns }
 
-// The state before a piece's first character. No character leads back to it.
+// The state before a piece's first character. No character leads back to it. The others are
+// numbered in order of the first text that reaches them, where a shorter text comes first, and then
+// a lower.
 pub const start: Size = 0
 
 pub type Automaton {
@@ -22,10 +24,18 @@ pub type Automaton {
 pub data State {
   edges: List<Edge>,
   outcome: Outcome?,
+
+  // Skipped text comes first, and then the kinds in order of the first state that matches each.
   prospects: List<Prospect> = [],
 
-  // The kinds of token among the prospects.
+  // The kinds of token among the prospects, as a set that's quick to compare.
   kinds: KindSet = KindSet.of([]),
+}
+
+// Returns the kinds that a piece could become, starting with the one that has the shortest text,
+// and then the lowest. This order decides which kind an `inseparable` error names.
+pub fn State.ranked_kinds(self) -> List<Size> {
+  @prospects.filter_map(prospect => prospect.outcome.kind())
 }
 
 pub data Edge { run: Run, target: Size }
@@ -114,9 +124,7 @@ fn Automaton.find_prospects(edit self, edit budget: Budget) fails TooLarge {
     }
   }
 
-  for edit state in @states {
-    state.kinds = KindSet.of(state.prospects.filter_map(prospect => prospect.outcome.kind()))
-  }
+  for edit state in @states { state.kinds = KindSet.of(state.ranked_kinds()) }
 }
 
 // Cuts the characters into runs, wherever any of these points starts or stops taking them.

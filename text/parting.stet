@@ -2,54 +2,59 @@
 // valid sequence of kinds can be written out as text, so the rules alone decide how a text can end.
 import ../grammar/tables { Tables }
 import ./automaton { Automaton, Move }
-import ./characters { Code, code_count }
+import ./characters { code_count }
 import ./gaps { gap, never_parted }
 import ./kind_sets { KindSet }
 import ./patterns { Outcome }
 
 pub data Clash { piece: Outcome, next_kind: Size }
 
-// Of several clashes, this returns the one whose token starts with the lowest character.
-//
-// It would take too long to look for a gap between each state and each character. But if all
-// skipped text can be parted from a character, then so can any token that skipped text can follow.
-// And if it can't, there's a clash, so only the lowest such character needs those searches.
-pub fn find_clash(tables: Tables, machine: Automaton) -> Clash? {
-  used = used_kinds(tables)
-  var firsts = machine.firsts.filter(first => machine.state(first.target).kinds.overlaps(used))
-  unparted = lowest_unparted(machine, firsts)
-  matches = whole_matches(machine)
-  sealed = matches.filter(whole => is_sealed(machine, whole))
-  if sealed.is_empty() { firsts.retain(first => first.code == unparted) }
-
-  var lowest: (Move, Outcome)? = none
-  for begun, alike in firsts.group_by(first => first.target) {
-    lower = alike.filter(first => first.code < (lowest?.0.code else code_count))
-    if lower.is_empty() { break }
-
-    before = pieces_before(tables, kinds_of(machine, begun))
-    for first in lower {
-      suspects = if first.code == unparted { matches[..] } else { sealed[..] }
-      stuck = suspects.first_where(whole => {
-        before.has(whole.piece) and gap(machine, whole.state, first.code) is none
-      })
-
-      if stuck is some(whole) {
-        lowest = (first, whole.piece)
-        break
-      }
-    }
-  }
-
-  (first, piece) = try lowest
-  next_kind = kinds_of(machine, first.target)
-      .first_where(kind => pieces_before(tables, [kind]).has(piece))
-    else panic("one of the kinds follows the piece")
-  Clash { piece, next_kind }
-}
-
 // A state in which a piece can end.
 type Match { state: Size, piece: Outcome }
+
+// A piece, and the first character of a token that may follow it, which no gap parts.
+type Collision { piece: Outcome, first: Move }
+
+// Of several clashes, this returns the one whose token starts with the lowest character.
+//
+// It would take too long to look for a gap between each piece and each character, so this relies on
+// two facts. A character that some skipped text runs into is sure to have a clash, so no higher one
+// matters. Any lower one can be parted from all skipped text, and so from any piece that skipped
+// text can follow.
+pub fn find_clash(tables: Tables, machine: Automaton) -> Clash? {
+  firsts = token_firsts(tables, machine)
+  sure = lowest_unparted_from_skipped(machine, firsts)
+  matches = whole_matches(machine)
+  suspects = matches.filter(whole => shuts_out_skipped(machine, whole))
+
+  collision = lowest_collision(tables, machine, suspects, below(firsts, sure))
+    else try lowest_collision(tables, machine, matches, [try sure])
+  Clash { piece: collision.piece, next_kind: next_kind(tables, machine, collision) }
+}
+
+// Returns the characters that can start a kind of token that the rules use, in order.
+fn token_firsts(tables: Tables, machine: Automaton) -> List<Move> {
+  used = used_kinds(tables)
+  machine.firsts.filter(first => machine.state(first.target).kinds.overlaps(used))
+}
+
+// Returns the characters that are lower than the limit, if there is one. They're in order.
+fn below(firsts: [Move], limit: Move?) -> [Move] {
+  from firsts
+
+  firsts.first_items(firsts.partition_point(first => first.code < (limit?.code else code_count)))
+}
+
+// Returns the lowest of these characters that some skipped text runs into, whatever is put between.
+fn lowest_unparted_from_skipped(machine: Automaton, firsts: [Move]) -> Move? {
+  var lowest: Move? = none
+  for number, state in machine.states {
+    if state.outcome != :skipped { continue }
+    lowest = never_parted(machine, number, copy below(firsts, lowest)).first() else continue
+  }
+
+  lowest
+}
 
 fn whole_matches(machine: Automaton) -> List<Match> {
   var found = List<Match>()
@@ -60,24 +65,54 @@ fn whole_matches(machine: Automaton) -> List<Match> {
   found
 }
 
-// Whether this is a token that no skipped text can follow.
-fn is_sealed(machine: Automaton, whole: Match) -> Bool {
+// Whether this is a token that no skipped text can follow, since it would take the first character.
+fn shuts_out_skipped(machine: Automaton, whole: Match) -> Bool {
   whole.piece != :skipped
     and machine.skipped_firsts.all(first => machine.step(whole.state, first.code) is not none)
 }
 
-// Returns the lowest of these characters that some skipped text can't be parted from.
-fn lowest_unparted(machine: Automaton, take firsts: List<Move>) -> Code? {
-  var lowest: Code? = none
-  for number, state in machine.states {
-    if state.outcome != :skipped { continue }
+// Returns the collision of these pieces that has the lowest of these characters.
+fn lowest_collision(
+  tables: Tables,
+  machine: Automaton,
+  matches: [Match],
+  firsts: [Move],
+) -> Collision? {
+  if matches.is_empty() { return none }
 
-    code = never_parted(machine, number, copy firsts).first()?.code else continue
-    firsts.retain(first => first.code < code)
-    lowest = code
+  // Characters that lead to one state start the same kinds, so the same pieces can come before
+  // them.
+  var lowest: Collision? = none
+  for state, group in firsts.group_by(first => first.target) {
+    contenders = below(group, lowest?.first)
+    if contenders.is_empty() { continue }
+
+    before = pieces_before(tables, machine.state(state).ranked_kinds())
+    neighbors = matches.filter(whole => before.has(whole.piece))
+    lowest = first_collision(machine, neighbors, contenders) else continue
   }
 
   lowest
+}
+
+// The order of the matches decides which piece an `inseparable` error names.
+fn first_collision(machine: Automaton, matches: [Match], firsts: [Move]) -> Collision? {
+  for first in firsts {
+    for whole in matches {
+      if gap(machine, whole.state, first.code) is none {
+        return Collision { piece: whole.piece, first }
+      }
+    }
+  }
+
+  none
+}
+
+// Returns the first of the kinds that the character starts, and that may follow the piece.
+fn next_kind(tables: Tables, machine: Automaton, collision: Collision) -> Size {
+  kinds = machine.state(collision.first.target).ranked_kinds()
+  kinds.first_where(kind => pieces_before(tables, [kind]).has(collision.piece))
+    else panic("one of the kinds follows the piece")
 }
 
 fn used_kinds(tables: Tables) -> KindSet {
@@ -91,10 +126,6 @@ fn used_kinds(tables: Tables) -> KindSet {
   }
 
   KindSet.of(kinds)
-}
-
-fn kinds_of(machine: Automaton, state: Size) -> List<Size> {
-  machine.state(state).prospects.filter_map(prospect => prospect.outcome.kind())
 }
 
 // Returns what can come straight before any of these kinds in a valid text.
