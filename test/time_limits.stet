@@ -165,7 +165,8 @@ fn build_every_shape(edit tally: Tally) {
     })
   }
 
-  tally.limit("2,000 rules, and 2,000 kinds that all start alike", 3s, () => build_alike())
+  // This takes about two seconds, and a minute if the rules are searched for each character.
+  tally.limit("2,000 rules, and 2,000 kinds that all start alike", 10s, () => build_alike())
 }
 
 // The kind k cuts the Chinese characters into 4,000 runs, and every other kind starts with each.
