@@ -6,16 +6,15 @@ import ./grammar/quoting { quoted_kind }
 import ./text/automaton { Automaton, start }
 import ./text/characters { Code, code_of }
 import ./text/gaps { gap }
-import ./text/kind_sets { KindSet }
 import ./text/parting { find_clash }
 import ./text/patterns { Outcome, Patterns }
-import ./text/recognizer { find_starters }
+import ./text/rulebook { Rulebook }
 
 // A copy shares everything with the original, so one grammar can serve many inputs.
 pub type TextGrammar {
   internal readonly grammar: Grammar,
   internal readonly machine: Frozen<Automaton>,
-  internal readonly starters: Frozen<List<KindSet>>,
+  internal readonly book: Frozen<Rulebook>,
   spellings: Frozen<List<Spelling>>,
 }
 
@@ -49,7 +48,7 @@ pub fn TextGrammar.new(
   TextGrammar {
     grammar,
     machine: Frozen.of(machine),
-    starters: Frozen.of(find_starters(grammar.tables)),
+    book: Frozen.of(Rulebook.new(grammar.tables)),
     spellings: Frozen.of(spellings),
   }
 }

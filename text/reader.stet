@@ -45,7 +45,7 @@ type Mark {
 const mark_spacing = 512
 
 pub fn Reader.new(rules: TextGrammar) -> Reader {
-  recognizer = Recognizer.new(rules.grammar.tables)
+  recognizer = Recognizer.new(rules.book)
   mark = Mark { recognizer, piece: Span { start: 0, end: 0 }, state: start, char_count: 0 }
   Reader { rules, recognizer, mark }
 }
@@ -109,7 +109,7 @@ fn Reader.read_char(edit self, c: Char, edit ended: List<Lexeme>) -> Bool {
 
   state = @rules.machine.state(next)
   if next != @state and not @rules.machine.can_be_skipped(next) {
-    if not @recognizer.skip_to(@rules.grammar.tables, @rules.starters, state.kinds) { return false }
+    if not @recognizer.skip_to(@rules.book, state.kinds) { return false }
   }
 
   can_go_on = not state.edges.is_empty()
@@ -125,7 +125,7 @@ pub fn Reader.end_piece(edit self, edit ended: List<Lexeme>) -> Bool {
 
   outcome = @rules.machine.state(@state).outcome else return false
   if outcome is :token(kind) {
-    @recognizer = @recognizer.after(@rules.grammar.tables, kind) else return false
+    @recognizer = @recognizer.after(@rules.book, kind) else return false
     ended.push(Lexeme { kind, span: @piece })
   }
 
@@ -135,7 +135,7 @@ pub fn Reader.end_piece(edit self, edit ended: List<Lexeme>) -> Bool {
 }
 
 fn Reader.candidates(self, state: Size) -> List<Candidate> {
-  @recognizer.candidates(@rules.grammar.tables, @rules.starters, @rules.machine.state(state).kinds)
+  @recognizer.candidates(@rules.book, @rules.machine.state(state).kinds)
 }
 
 // Returns the kinds that the open token could have, in order. If there's no open piece, or it could
@@ -168,5 +168,5 @@ pub fn Reader.rest(self) -> Rest {
 // skipped text. It's none if that can't come next.
 pub fn Reader.shortfall_after(self, kind: Size?) -> Size? {
   number = kind else return @recognizer.shortfall()
-  @recognizer.after(@rules.grammar.tables, number)?.shortfall()
+  @recognizer.after(@rules.book, number)?.shortfall()
 }
