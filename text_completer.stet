@@ -50,7 +50,7 @@ pub type TextCompleter {
   internal readonly spans: Spans,
   pub readonly is_finished: Bool = false,
 }
-  claim @is_finished == @tokens.is_finished and @recent.items.size <= @reader.piece.end
+  claim @is_finished == @tokens.is_finished and @recent.items.size <= @reader.piece().end
   claim @spans.are_below(@tokens.finals.items.size)
   claim every method { @continues(old self) }
 
@@ -74,7 +74,7 @@ pub fn TextCompleter.feed(edit self, chunk: Str) fails TextRefusal {
   claim if fails { identical(self, old self) }
   claim if old @is_finished { fails }
 
-  if @is_finished { fail :unexpected(@reader.piece.end) }
+  if @is_finished { fail :unexpected(@reader.piece().end) }
 
   var trial = copy @reader
   ended = trial.read(chunk) catch impossible { fail :unexpected(impossible.offset) }
@@ -88,15 +88,16 @@ pub fn TextCompleter.take_back(edit self, count: Size) fails TakeBackRefusal {
   claim if old @is_finished { fails } else if count == 0 { succeeds }
 
   if @is_finished { fail :finished }
-  if count > @reader.char_count { fail :too_few(@reader.char_count) }
+  if count > @reader.char_count() { fail :too_few(@reader.char_count()) }
   if count > @reader.loose_count() { fail :final(@reader.loose_count()) }
 
   offset = @recent_start()
   for _ in 0..count { pop_char(edit @recent) }
 
   // The reader may go back further than it's asked to, and then has to catch up.
-  @reader.rewind(@reader.char_count - count)
-  unread = @recent.list_from(@reader.piece.end - offset) else panic("a mark is in the recent text")
+  @reader.rewind(@reader.char_count() - count)
+  unread =
+    @recent.list_from(@reader.piece().end - offset) else panic("a mark is in the recent text")
   _ = @reader.read(to_text(unread)) catch _ { panic("text that was accepted can be read again") }
 }
 
@@ -111,8 +112,8 @@ pub fn TextCompleter.finish(edit self) fails TextRefusal {
   claim if succeeds { @is_finished } else { identical(self, old self) }
 
   var trial = copy @reader, ended = List<Lexeme>()
-  if not trial.end_piece(edit ended) { fail :cut_short(@reader.piece.start) }
-  if trial.shortfall_after(none) != 0 { fail :incomplete(@names(trial.expected())) }
+  if not trial.end_piece(edit ended) { fail :cut_short(@reader.piece().start) }
+  if trial.shortfall() > 0 { fail :incomplete(@names(trial.expected())) }
 
   @accept("", ended, trial)
   @tokens.finish() catch _ { panic("the reader knows when the tokens are valid") }
@@ -122,27 +123,27 @@ pub fn TextCompleter.finish(edit self) fails TextRefusal {
 // Moves on to a reader that has had this chunk, and has ended these tokens.
 fn TextCompleter.accept(edit self, chunk: Str, ended: [Lexeme], take next: Reader) {
   for token in ended {
-    earlier = if token.span.start < @reader.piece.end { @open_piece() } else { List<u8>() }
+    earlier = if token.span.start < @reader.piece().end { @open_piece() } else { List<u8>() }
     @add(token, to_text(earlier + @part_of(chunk, token.span)))
   }
 
   start = ended.last()?.span.end else @recent_start()
   if not ended.is_empty() { @recent = SharedList.new() }
-  @recent.append(@part_of(chunk, Span { start, end: next.piece.end }))
+  @recent.append(@part_of(chunk, Span { start, end: next.piece().end }))
   @reader = next
 }
 
-fn TextCompleter.recent_start(self) -> Size { @reader.piece.end - @recent.count() }
+fn TextCompleter.recent_start(self) -> Size { @reader.piece().end - @recent.count() }
 
 fn TextCompleter.open_piece(self) -> List<u8> {
-  @recent.list_from(@reader.piece.start - @recent_start()) else panic("the open piece is recent")
+  @recent.list_from(@reader.piece().start - @recent_start()) else panic("the open piece is recent")
 }
 
 // Returns the bytes of a span that are in the chunk that's being accepted.
 fn TextCompleter.part_of(self, chunk: Str, span: Span) -> [u8] {
   from chunk
 
-  offset = @reader.piece.end
+  offset = @reader.piece().end
   chunk.bytes.slice(max(span.start, offset) - offset, span.end - offset)
     else panic("a piece ends in the chunk that was read")
 }
@@ -179,12 +180,12 @@ fn TextCompleter.names(self, kinds: [Size]) -> List<Text> {
 // Whether the ending is empty. More text may still be accepted.
 pub fn TextCompleter.is_complete(self) -> Bool {
   rest = @reader.rest()
-  rest.text.is_empty() and @reader.shortfall_after(rest.kind) == 0
+  rest.text.is_empty() and rest.shortfall == 0
 }
 
 // Returns the ending's tokens that are wholly invented, which leaves out an open token.
 pub fn TextCompleter.completion(self) -> List<Token> {
-  kind = @reader.rest().kind else return @tokens.completion()
+  some(:token(kind)) = @reader.rest().outcome else return @tokens.completion()
   var trial = copy @tokens
   push(edit trial, kind, "")
   trial.completion()
@@ -213,12 +214,12 @@ pub fn TextCompleter.snapshot(self) -> Snapshot {
 
   rest = @reader.rest()
   shown = @tree(rest)
-  var all = copy @spans, end = add_counts(@reader.piece.end, rest.text.size), state = rest.state
+  var all = copy @spans, end = add_counts(@reader.piece().end, rest.text.size), state = rest.state
   for at, entry in shown.others {
     :token(kind, text) = entry else continue
     id = shown.final_count() + at
     if shown.open_token?.id == id {
-      all.add(id, Span { start: @reader.piece.start, end })
+      all.add(id, Span { start: @reader.piece().start, end })
     } else {
       start = add_counts(end, @reader.rules.gap_before(kind, edit state).size)
       end = add_counts(start, text.size)
@@ -233,7 +234,7 @@ pub fn TextCompleter.snapshot(self) -> Snapshot {
 fn TextCompleter.tree(self, rest: Rest) -> Snapshot {
   claim identical(result.grammar, @tokens.grammar) and result.finals.items == @tokens.finals.items
 
-  kind = rest.kind else return @tokens.snapshot()
+  some(:token(kind)) = rest.outcome else return @tokens.snapshot()
 
   typed = to_text(@open_piece())
   var trial = copy @tokens
