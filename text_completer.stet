@@ -2,8 +2,8 @@
 import ./completer { Completer, Refusal, Snapshot, Token }
 import ./counts { add_counts }
 import ./text/reader { Lexeme, Reader, Rest }
+import ./text/recent { RecentText }
 import ./text_grammar { TextGrammar }
-import ./tree/shared_list { SharedList }
 import ./tree/spans { Span, Spans }
 
 // Why a chunk, or the end of the input, was refused. `unexpected` has the offset of the first
@@ -41,16 +41,15 @@ fn characters(count: Size) -> Text { count.with_noun("character", "characters") 
 pub type TextCompleter {
   reader: Reader,
 
-  // The bytes after the last token that has ended: any skipped pieces, and then the open piece.
-  // Copies share them.
-  recent: SharedList<u8>,
+  // The text after the last token that has ended: any skipped pieces, and then the open piece.
+  recent: RecentText,
 
   // It has the tokens that have ended, so the open piece makes nothing final.
   internal readonly tokens: Completer,
   internal readonly spans: Spans,
   pub readonly is_finished: Bool = false,
 }
-  claim @is_finished == @tokens.is_finished and @recent.items.size <= @reader.piece().end
+  claim @is_finished == @tokens.is_finished and @recent.end() == @reader.piece().end
   claim @spans.are_below(@tokens.finals.items.size)
   claim every method { @continues(old self) }
 
@@ -63,7 +62,7 @@ internal spec fn TextCompleter.continues(self, earlier: TextCompleter) -> Bool {
 pub fn TextCompleter.new(rules: TextGrammar) -> TextCompleter {
   TextCompleter {
     reader: Reader.new(rules),
-    recent: SharedList.new(),
+    recent: RecentText.new(),
     tokens: Completer.new(rules.grammar),
     spans: Spans.new(),
   }
@@ -91,19 +90,12 @@ pub fn TextCompleter.take_back(edit self, count: Size) fails TakeBackRefusal {
   if count > @reader.char_count() { fail :too_few(@reader.char_count()) }
   if count > @reader.loose_count() { fail :final(@reader.loose_count()) }
 
-  offset = @recent_start()
-  for _ in 0..count { pop_char(edit @recent) }
+  @recent.remove_last(count)
 
   // The reader may go back further than it's asked to, and then has to catch up.
   @reader.rewind(@reader.char_count() - count)
-  unread =
-    @recent.list_from(@reader.piece().end - offset) else panic("a mark is in the recent text")
-  _ = @reader.read(to_text(unread)) catch _ { panic("text that was accepted can be read again") }
-}
-
-// In UTF-8, these are the bytes that come after a character's first.
-fn pop_char(edit bytes: SharedList<u8>) {
-  while bytes.pop() is some(0x80..=0xbf) {}
+  unread = @recent.text_from(@reader.piece().end)
+  _ = @reader.read(unread) catch _ { panic("text that was accepted can be read again") }
 }
 
 // Ends the open piece, and says that the input is over, which makes every node final, and refuses
@@ -122,34 +114,11 @@ pub fn TextCompleter.finish(edit self) fails TextRefusal {
 
 // Moves on to a reader that has had this chunk, and has ended these tokens.
 fn TextCompleter.accept(edit self, chunk: Str, ended: [Lexeme], take next: Reader) {
-  for token in ended {
-    earlier = if token.span.start < @reader.piece().end { @open_piece() } else { List<u8>() }
-    @add(token, to_text(earlier + @part_of(chunk, token.span)))
-  }
+  proved require next.piece().end == @recent.end() + chunk.size
 
-  start = ended.last()?.span.end else @recent_start()
-  if not ended.is_empty() { @recent = SharedList.new() }
-  @recent.append(@part_of(chunk, Span { start, end: next.piece().end }))
+  for token in ended { @add(token, @recent.text_of(token.span, chunk)) }
+  @recent.add(chunk, new_start: ended.last()?.span.end)
   @reader = next
-}
-
-fn TextCompleter.recent_start(self) -> Size { @reader.piece().end - @recent.count() }
-
-fn TextCompleter.open_piece(self) -> List<u8> {
-  @recent.list_from(@reader.piece().start - @recent_start()) else panic("the open piece is recent")
-}
-
-// Returns the bytes of a span that are in the chunk that's being accepted.
-fn TextCompleter.part_of(self, chunk: Str, span: Span) -> [u8] {
-  from chunk
-
-  offset = @reader.piece().end
-  chunk.bytes.slice(max(span.start, offset) - offset, span.end - offset)
-    else panic("a piece ends in the chunk that was read")
-}
-
-fn to_text(take bytes: List<u8>) -> Text {
-  bytes.into_text() else panic("a piece has whole characters")
 }
 
 fn TextCompleter.add(edit self, token: Lexeme, text: Str) {
@@ -236,7 +205,7 @@ fn TextCompleter.tree(self, rest: Rest) -> Snapshot {
 
   some(:token(kind)) = rest.outcome else return @tokens.snapshot()
 
-  typed = to_text(@open_piece())
+  typed = @recent.text_from(@reader.piece().start)
   var trial = copy @tokens
   push(edit trial, kind, typed + rest.text)
   trial.snapshot().reopened(@tokens.finals, typed.size)
