@@ -188,6 +188,21 @@ pub fn Completer.completion(self) -> List<Token> {
   tokens
 }
 
+// Returns the numbers of the completion's kinds.
+internal fn Completer.completion_kinds(self) -> List<Size> {
+  claim result == text_of(@parser.shortest_ending())
+
+  steps = @parser.shortest_ending()
+  var numbers = List<Size>()
+  for at, step in steps {
+    invariant numbers == text_of(steps[..at])
+
+    if step is :token(number) { numbers.push(number) }
+  }
+
+  numbers
+}
+
 // Returns the tree of the input followed by its completion. Later tokens don't affect it. The time
 // that it takes depends on how much is unfinished, and not on how much is final.
 pub fn Completer.snapshot(self) -> Snapshot {

@@ -59,7 +59,31 @@ internal fn Snapshot.reopened(take self, earlier: SharedList<Entry>, typed_size:
   Snapshot { grammar: @grammar, finals: earlier, others: others + @others, open_token }
 }
 
-internal fn Snapshot.with_spans(take self, take all: Spans) -> Snapshot {
+// Returns the kinds of the tokens that are wholly invented.
+internal fn Snapshot.invented_kinds(self) -> List<Size> {
+  var kinds = List<Size>()
+  for at, entry in @others {
+    if entry is :token(kind, _) and @open_token?.id != @final_count() + at { kinds.push(kind) }
+  }
+
+  kinds
+}
+
+// Adds the spans of the final tokens, and those of the other tokens, in order.
+internal fn Snapshot.with_spans(take self, finals: Spans, others: [Span]) -> Snapshot {
+  proved require finals.are_below(@finals.items.size)
+
+  claim identical(result.grammar, old @grammar) and result.finals.items == old @finals.items
+  claim result.spans is some(whole) and whole.extend(finals, old @finals.items.size)
+
+  var all = copy finals, placed_count = 0
+  for at, entry in @others {
+    if entry is not :token(_, _) { continue }
+
+    all.add(@final_count() + at, others.get(placed_count) else panic("each token has a span"))
+    placed_count += 1
+  }
+
   Snapshot { ..self, spans: all }
 }
 

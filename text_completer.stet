@@ -1,10 +1,10 @@
 // Takes raw text, in chunks that may stop inside a token, and passes its tokens on to a Completer.
 import ./completer { Completer, Refusal, Snapshot, Token }
-import ./counts { add_counts }
+import ./text/ending { ending_spans, ending_text }
 import ./text/reader { Lexeme, Reader, Rest }
 import ./text/recent { RecentText }
 import ./text_grammar { TextGrammar }
-import ./tree/spans { Span, Spans }
+import ./tree/spans { Spans }
 
 // Why a chunk, or the end of the input, was refused. `unexpected` has the offset of the first
 // impossible character, and `cut_short` that of a piece that can't end where the input does.
@@ -155,24 +155,20 @@ pub fn TextCompleter.is_complete(self) -> Bool {
 // Returns the ending's tokens that are wholly invented, which leaves out an open token.
 pub fn TextCompleter.completion(self) -> List<Token> {
   some(:token(kind)) = @reader.rest().outcome else return @tokens.completion()
-  var trial = copy @tokens
-  push(edit trial, kind, "")
-  trial.completion()
+  @tokens_with(kind, "").completion()
 }
 
 // Returns the text to append: the open piece's rest, and then the completion's placeholders, with
 // skipped text wherever a piece would run into the next token.
 pub fn TextCompleter.ending(self) -> Text {
   rest = @reader.rest()
-  var ending = copy rest.text, state = rest.state
-  for token in @completion() {
-    kind =
-      @tokens.grammar.kind_number(token.kind) else panic("a completion has the grammar's kinds")
-    ending.add(@reader.rules.gap_before(kind, edit state))
-    ending.add(token.text)
+  kinds = if rest.outcome is some(:token(kind)) {
+    @tokens_with(kind, "").completion_kinds()
+  } else {
+    @tokens.completion_kinds()
   }
 
-  ending
+  ending_text(@reader.rules, rest, kinds)
 }
 
 // Returns the tree of the input followed by its ending. Later chunks don't affect it. The time that
@@ -183,20 +179,8 @@ pub fn TextCompleter.snapshot(self) -> Snapshot {
 
   rest = @reader.rest()
   shown = @tree(rest)
-  var all = copy @spans, end = add_counts(@reader.piece().end, rest.text.size), state = rest.state
-  for at, entry in shown.others {
-    :token(kind, text) = entry else continue
-    id = shown.final_count() + at
-    if shown.open_token?.id == id {
-      all.add(id, Span { start: @reader.piece().start, end })
-    } else {
-      start = add_counts(end, @reader.rules.gap_before(kind, edit state).size)
-      end = add_counts(start, text.size)
-      all.add(id, Span { start, end })
-    }
-  }
-
-  shown.with_spans(all)
+  spans = ending_spans(@reader.rules, rest, shown.invented_kinds())
+  shown.with_spans(@spans, spans)
 }
 
 // Returns a snapshot without its spans.
@@ -206,7 +190,14 @@ fn TextCompleter.tree(self, rest: Rest) -> Snapshot {
   some(:token(kind)) = rest.outcome else return @tokens.snapshot()
 
   typed = @recent.text_from(@reader.piece().start)
+  @tokens_with(kind, typed + rest.text).snapshot().reopened(@tokens.finals, typed.size)
+}
+
+// Returns a copy of the tokens that have ended, with the open one after them.
+fn TextCompleter.tokens_with(self, kind: Size, text: Str) -> Completer {
+  claim result.continues(@tokens)
+
   var trial = copy @tokens
-  push(edit trial, kind, typed + rest.text)
-  trial.snapshot().reopened(@tokens.finals, typed.size)
+  push(edit trial, kind, text)
+  trial
 }

@@ -1,4 +1,5 @@
 import ./tests/languages { angles, bindings, fed, json, slashes, spaces }
+import ./tree/spans { Span }
 
 test "a chunk is refused at its first impossible character" {
   expect fed(json(), `{t`) fails :unexpected(1)

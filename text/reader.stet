@@ -138,8 +138,9 @@ pub fn Reader.shortfall(self) -> Size { @place.recognizer.shortfall() }
 
 // How the open piece is completed.
 pub data Rest {
-  // The text to add, and the state after that.
+  // The text to add, and the piece's span and state after that.
   text: Text,
+  piece: Span,
   state: Size,
 
   // What the piece is then read as. It's only none if no piece is open.
@@ -160,7 +161,7 @@ fn Choice.token_count(self) -> Int {
 pub fn Reader.rest(self) -> Rest {
   open = @place.state
   if open == start {
-    return Rest { text: "", state: start, outcome: none, shortfall: @shortfall() }
+    return Rest { text: "", piece: @piece(), state: start, outcome: none, shortfall: @shortfall() }
   }
 
   machine = @rules.machine.value
@@ -177,5 +178,6 @@ pub fn Reader.rest(self) -> Rest {
   state = machine.walk(open, text) else panic("a rest extends its piece")
   chosen = choices.first_where(choice => choice.outcome == machine.state(state).outcome)
     else panic("a rest leads to one of its goals")
-  Rest { text, state, outcome: chosen.outcome, shortfall: chosen.shortfall }
+  piece = Span { ..@piece(), end: add_counts(@piece().end, text.size) }
+  Rest { text, piece, state, outcome: chosen.outcome, shortfall: chosen.shortfall }
 }
