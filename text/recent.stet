@@ -34,7 +34,7 @@ pub fn RecentText.add(edit self, chunk: Str, new_start: Size?) {
   end = add_counts(@end(), chunk.size)
   kept = @part_of(chunk, Span { start: new_start else @end(), end })
   if new_start is some(start) { self = RecentText { start, bytes: SharedList.new() } }
-  @bytes.append(kept)
+  for byte in kept { @bytes.push(byte) }
 }
 
 pub fn RecentText.remove_last(edit self, char_count: Size) {

@@ -80,12 +80,12 @@ pub fn Recognizer.candidates(self, book: Rulebook, kinds: KindSet) -> List<Candi
   while found.size < total and next is some(cell) {
     pending.push((cell.symbol, cell.below.shortfall()))
     while pending.pop() is some((symbol, shortfall)) {
-      if not book.starts_with_any(symbol, kinds) { continue }
-
       match symbol {
-        :token(kind) => found.push(Candidate { kind, shortfall })
+        :token(kind) => if kinds.has(kind) { found.push(Candidate { kind, shortfall }) }
         :rule(number) => {
           rule = book.rule(number)
+          if not rule.starters.overlaps(kinds) { continue }
+
           for alternative in rule.alternatives_to_try(kinds) {
             add_leading(edit pending, book, rule.symbols(alternative), shortfall)
           }
