@@ -33,7 +33,6 @@ There are none.
 - A blank alternative is refused, so that a stray `|` can't make a rule optional.
 - A rule that the first one never reaches is ignored, though its names still have to be defined.
   Its quotes are still kinds, so they're refused as `unexpected` and count toward `max_table_size`.
-- A comment ends at a line feed, and not at a carriage return alone.
 - A rule whose shortest text has more than 2^56 tokens is refused as `too_long`, whatever the limit.
 - A pattern for a kind that the grammar doesn't have is refused, and so is a second one for a kind.
 - A `[` before a `:` is refused even as the end of a range, as in `[A-[:]`.
@@ -59,7 +58,5 @@ There are none.
 - `expected` lists the kinds in the order of the placeholders, and then of the quotes in the rules.
 - A second `finish` does nothing. After the first, even an empty chunk is refused, at the offset where
   the input ends.
-- A valid text is incomplete if a longer one has fewer tokens. If `/` is a token and `//` starts a
-  comment, the ending of `a/` is `/`. `finish` accepts it all the same.
 - The "fewest characters" that complete an open piece are those of its own rest, and not of the whole
   ending. They're counted as characters, and not as bytes.
